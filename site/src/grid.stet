@@ -1,0 +1,41 @@
+// The squares of a tray, and the four ways across it.
+
+pub table Direction | dx: Int | dy: Int {
+  up                | 0       | -1
+  right             | 1       | 0
+  down              | 0       | 1
+  left              | -1      | 0
+}
+
+pub table opposite(direction: Direction) -> Direction {
+  :up    => :down
+  :right => :left
+  :down  => :up
+  :left  => :right
+}
+
+// Columns count from the left and rows from the top, both from 0.
+pub data Cell { column: Int, row: Int }
+
+pub fn Cell.moved(self, direction: Direction, squares: Int = 1) -> Cell {
+  match direction {
+    :up => Cell { column: @column, row: @row - squares }
+    :right => Cell { column: @column + squares, row: @row }
+    :down => Cell { column: @column, row: @row + squares }
+    :left => Cell { column: @column - squares, row: @row }
+  }
+}
+
+// How far along a direction this cell lies. Each square moved that way adds one.
+pub fn Cell.lead(self, direction: Direction) -> Int {
+  match direction {
+    :up => -@row
+    :right => @column
+    :down => @row
+    :left => -@column
+  }
+}
+
+claim every direction: Direction {
+  Cell { column: 0, row: 0 }.moved(direction) == Cell { column: direction.dx, row: direction.dy }
+}
