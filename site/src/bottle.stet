@@ -18,3 +18,9 @@ pub fn Bottle.is_ordered(self) -> Bool { @coaster is not none }
 pub fn Bottle.is_parked(self) -> Bool { @is_sealed and @coaster == some(@cell) }
 
 pub fn Bottle.is_full(self) -> Bool { @is_sealed and @fizz == full }
+
+// Each knock adds one level of fizz, until the bottle is full. An empty one has nothing to gain.
+pub fn Bottle.knocked(self, times: Size = 1) -> Bottle {
+  if not @is_sealed { return self }
+  Bottle { ..self, fizz: min(@fizz + times, full) }
+}

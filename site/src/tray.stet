@@ -1,7 +1,8 @@
 // A tray and what lies on it. Only this file can change one, so the claims below hold for every
 // tray in the game.
 import ./bottle { Bottle }
-import ./grid { Cell }
+import ./grid { Cell, Direction }
+import ./slide { Force, Slide, Stop }
 
 pub type Side = Int where 1 <= it <= 9
 
@@ -11,6 +12,16 @@ pub data Floor { columns: Side, rows: Side, glasses: List<Cell> = [] }
 pub fn Floor.has(self, cell: Cell) -> Bool { 0 <= cell.column < @columns and 0 <= cell.row < @rows }
 
 pub fn Floor.is_open(self, cell: Cell) -> Bool { @has(cell) and not @glasses.has(cell) }
+
+// The number of squares between a cell and the rim.
+pub fn Floor.room(self, cell: Cell, direction: Direction) -> Int {
+  match direction {
+    :up => cell.row
+    :right => @columns - 1 - cell.column
+    :down => @rows - 1 - cell.row
+    :left => cell.column
+  }
+}
 
 // A bottle keeps its place in `bottles` for good. The number on its label is that place plus one.
 pub type Tray {
@@ -45,4 +56,83 @@ pub fn Tray.is_served(self) -> Bool {
 
 pub fn Tray.is_spoiled(self) -> Bool {
   @bottles.any(bottle => bottle.is_ordered() and not bottle.is_sealed)
+}
+
+// What a bottle would hit if it tried to enter this cell.
+pub fn Tray.obstacle(self, cell: Cell) -> Stop? {
+  claim match result {
+    none => @floor.is_open(cell) and every bottle in @bottles { bottle.cell != cell }
+    some(:rim) => not @floor.has(cell)
+    some(:glass) => @floor.glasses.has(cell)
+    some(:bottle(index)) => 0 <= index < @bottles.size and @bottles[index].cell == cell
+    some(:syrup) => false
+  }
+
+  if not @floor.has(cell) { return :rim }
+  if @floor.glasses.has(cell) { return :glass }
+  :bottle(try @bottles.find_where(bottle => bottle.cell == cell))
+}
+
+// Works out how far a bottle would go by itself. Syrup halts it on the first sticky square that it
+// enters, unless its own jet is driving it.
+pub fn Tray.course(self, bottle: Int, direction: Direction, force: Force) -> Slide {
+  proved require 0 <= bottle < @bottles.size
+  claim terminates
+  claim result.bottle == bottle and result.direction == direction and result.force == force
+  claim result.from == @bottles[bottle].cell and result.squares >= 0
+
+  // It passes through nothing, and nor does it skip over syrup.
+  claim every n in 1..=result.squares {
+    @obstacle(result.from.moved(direction, squares: n)) is none
+  }
+
+  claim every n in 1..result.squares {
+    force == :jet or not @syrup.has(result.from.moved(direction, squares: n))
+  }
+
+  claim result.squares == 0 or @obstacle(result.to()) is none
+
+  // What it says stopped it is really there.
+  claim if result.stop == :syrup {
+    force != :jet and result.squares > 0 and @syrup.has(result.to())
+  } else {
+    @obstacle(result.to().moved(direction)) == some(result.stop)
+  }
+
+  claim if force != :jet and result.squares > 0 and @syrup.has(result.to()) {
+    result.stop == :syrup
+  }
+
+  from = @bottles[bottle].cell
+  var squares = 0
+  loop {
+    decreases @floor.room(from, direction) - squares
+
+    next = from.moved(direction, squares: squares + 1)
+    if @obstacle(next) is some(stop) {
+      return Slide { bottle, force, direction, from, squares, stop }
+    }
+
+    squares += 1
+    if force != :jet and @syrup.has(next) {
+      return Slide { bottle, force, direction, from, squares, stop: :syrup }
+    }
+  }
+}
+
+// Sends one bottle along its course. This is the only place where a bottle moves or gains fizz.
+pub fn Tray.push(edit self, bottle: Int, direction: Direction, force: Force) -> Slide {
+  proved require 0 <= bottle < @bottles.size
+  claim result == (old self).course(bottle, direction, force)
+  claim @floor == old @floor and @syrup == old @syrup and @bottles.size == old @bottles.size
+  claim every i, before in old @bottles {
+    moved = Bottle { ..before, cell: if i == bottle { result.to() } else { before.cell } }
+    @bottles[i] == if result.knocks(i) { moved.knocked() } else { moved }
+  }
+
+  slide = @course(bottle, direction, force)
+  @bottles[bottle].cell = slide.to()
+  if slide.is_crash() { @bottles[bottle] = @bottles[bottle].knocked() }
+  if slide.victim() is some(victim) { @bottles[victim] = @bottles[victim].knocked() }
+  slide
 }

@@ -1,0 +1,63 @@
+// A tilt slides every bottle the same way.
+import ./bottle { Bottle, full }
+import ./grid { Direction }
+import ./slide { Slide }
+import ./tray { Tray }
+
+// The bottles all slide at one speed, so none can catch one that's still moving. Sliding them one
+// at a time, from the low side of the tray to the high side, therefore gives the same result.
+pub fn slide_all(edit tray: Tray, direction: Direction) -> List<Slide> {
+  claim terminates
+  claim tray.floor == old tray.floor and tray.syrup == old tray.syrup
+  claim tray.bottles.size == old tray.bottles.size
+
+  // Each bottle gains a level for each knock that it took, and nothing else changes but its place.
+  claim every i, before in old tray.bottles {
+    knocks = result.count(slide => slide.knocks(i))
+    tray.bottles[i].fizz
+      == if before.is_sealed { min(before.fizz + knocks, full) } else { before.fizz }
+  }
+
+  claim every i, before in old tray.bottles {
+    tray.bottles[i] == Bottle { ..before, cell: tray.bottles[i].cell, fizz: tray.bottles[i].fizz }
+  }
+
+  // A bottle that stays put gains nothing, unless another one has slid up against it.
+  claim every i in 0..tray.bottles.size { is_fair(old tray, tray, i, direction) }
+
+  spec start = tray
+  var slides = List<Slide>()
+  order = low_side_first(tray, direction)
+  for done, bottle in order {
+    invariant every k in done..order.size {
+      tray.bottles[order[k]].cell == start.bottles[order[k]].cell
+    }
+
+    invariant every i in 0..tray.bottles.size { is_fair(start, tray, i, direction) }
+
+    slides.push(tray.push(bottle, direction, :gravity))
+  }
+
+  slides
+}
+
+fn low_side_first(tray: Tray, direction: Direction) -> List<Int> {
+  claim result.size == tray.bottles.size
+  claim every i in result { 0 <= i < tray.bottles.size }
+  claim every a in 0..result.size {
+    every b in 0..a { result[a] != result[b] }
+  }
+
+  var order = List.filled_by(tray.bottles.size, i => i)
+  order.sort_by(i => -tray.bottles[i].cell.lead(direction))
+  order
+}
+
+spec fn is_fair(before: Tray, after: Tray, bottle: Int, direction: Direction) -> Bool {
+  (was, now) = (before.bottles[bottle], after.bottles[bottle])
+  was_run_into = any i, other in after.bottles {
+    other.cell != before.bottles[i].cell and other.cell.moved(direction) == was.cell
+  }
+
+  now.fizz == was.fizz or now.cell != was.cell or was_run_into
+}
