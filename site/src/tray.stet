@@ -136,3 +136,39 @@ pub fn Tray.push(edit self, bottle: Int, direction: Direction, force: Force) -> 
   if slide.victim() is some(victim) { @bottles[victim] = @bottles[victim].knocked() }
   slide
 }
+
+// Only a full bottle can blow its cap, and nothing ever seals one again.
+pub fn Tray.uncap(edit self, bottle: Int) {
+  proved require 0 <= bottle < @bottles.size and @bottles[bottle].is_full()
+
+  @bottles[bottle].is_sealed = false
+  @bottles[bottle].fizz = 0
+}
+
+// Leaves syrup on every square of a slide, from its first to its last.
+pub fn Tray.spill(edit self, slide: Slide) {
+  claim @floor == old @floor and @bottles == old @bottles
+  claim every cell in old @syrup { @syrup.has(cell) }
+  claim every n in 0..=slide.squares { @syrup.has(slide.from.moved(slide.direction, squares: n)) }
+
+  for n in 0..=slide.squares {
+    cell = slide.from.moved(slide.direction, squares: n)
+    if not @syrup.has(cell) { @syrup.push(cell) }
+  }
+}
+
+// The bottles that are ready to erupt, in the order that they'll go.
+pub fn Tray.full_bottles(self) -> List<Int> {
+  claim every i in result { 0 <= i < @bottles.size and @bottles[i].is_full() }
+  claim every i, bottle in @bottles { result.has(i) or not bottle.is_full() }
+  claim every a in 0..result.size {
+    every b in 0..a { result[b] < result[a] }
+  }
+
+  var found = List<Int>()
+  for i, bottle in @bottles {
+    if bottle.is_full() { found.push(i) }
+  }
+
+  found
+}

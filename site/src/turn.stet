@@ -1,0 +1,23 @@
+// A turn is one tilt and all that follows from it.
+import ./eruption { Eruption, are_emptied, are_same_bottles, settle }
+import ./grid { Direction }
+import ./slide { Slide }
+import ./tilt { slide_all }
+import ./tray { Tray }
+
+pub data Turn { direction: Direction, slides: List<Slide>, eruptions: List<Eruption> }
+
+pub fn take_turn(edit tray: Tray, direction: Direction) -> Turn {
+  claim terminates
+  claim tray.floor == old tray.floor and are_same_bottles(old tray.bottles, tray.bottles)
+  claim every bottle in tray.bottles { not bottle.is_full() }
+  claim are_emptied(old tray.bottles, tray.bottles, result.eruptions)
+
+  slides = slide_all(edit tray, direction)
+  Turn { direction, slides, eruptions: settle(edit tray) }
+}
+
+// Whether every bottle was already resting on that side, so that nothing happened.
+pub fn Turn.is_idle(self) -> Bool {
+  @slides.all(slide => slide.squares == 0) and @eruptions.is_empty()
+}
