@@ -1,6 +1,8 @@
+import random
+import ./bottle { Bottle }
 import ./diagram
-import ./grid { Cell }
-import ./tray { Tray }
+import ./grid { Cell, Direction }
+import ./tray { Floor, Tray }
 
 // A diagram on one line, with a slash between its rows.
 pub fn tray_of(rows: Str) -> Tray {
@@ -27,4 +29,18 @@ fn word_at(tray: Tray, cell: Cell) -> Text {
   if tray.syrup.has(cell) { return "~~~" }
   owner = tray.bottles.find_where(bottle => bottle.coaster == some(cell)) else return "."
   "({owner + 1})"
+}
+
+// A small, crowded and fizzy tray, on which a few tilts set off most of the rules.
+pub fn crowded_tray(seed: u32) -> Tray {
+  var dice = random.new(seed)
+  var cells = List.filled_by(20, i => Cell { column: i % 5, row: i / 5 })
+  dice.shuffle(edit cells)
+  var bottles = List<Bottle>()
+  for cell in cells[..2 + dice.below(6)] {
+    bottles.push(Bottle { cell, cap: Direction.all[dice.below(4)], fizz: dice.below(5) })
+  }
+
+  floor = Floor { columns: 5, rows: 4, glasses: cells[8..8 + dice.below(4)] }
+  Tray.of(floor, bottles, syrup: cells[12..12 + dice.below(3)]) else panic("no room")
 }
