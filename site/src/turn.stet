@@ -21,3 +21,12 @@ pub fn take_turn(edit tray: Tray, direction: Direction) -> Turn {
 pub fn Turn.is_idle(self) -> Bool {
   @slides.all(slide => slide.squares == 0) and @eruptions.is_empty()
 }
+
+// The tray as it stands after a series of tilts.
+pub fn replay(take tray: Tray, tilts: [Direction]) -> Tray {
+  for direction in tilts { _ = take_turn(edit tray, direction) }
+  tray
+}
+
+// Whether these tilts end with every ordered bottle sealed and on its coaster.
+pub fn solves(start: Tray, tilts: [Direction]) -> Bool { replay(start, tilts).is_served() }

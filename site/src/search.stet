@@ -1,0 +1,53 @@
+// A breadth-first search of all that tilting can do to a tray.
+import ./grid { Direction }
+import ./tray { Tray }
+import ./turn { replay }
+
+// A tray, and the shortest series of tilts that leads to it.
+pub data Route { tray: Tray, tilts: List<Direction> }
+
+// Hands out each tray that can be reached without spoiling the order, nearest first.
+pub type Search { queue: Deque<Route>, seen: Set<Text> }
+
+pub fn Search.new(start: Tray) -> Search {
+  var queue = Deque<Route>()
+  if not start.is_spoiled() { queue.push_back(Route { tray: start, tilts: [] }) }
+  Search { queue, seen: Set.of([fingerprint(start)]) }
+}
+
+pub fn Search.next(edit self) -> Route? {
+  route = try @queue.pop_front()
+  for direction in Direction.all {
+    tray = replay(route.tray, [direction])
+    if tray.is_spoiled() or not @seen.add(fingerprint(tray)) { continue }
+    @queue.push_back(Route { tray, tilts: route.tilts + [direction] })
+  }
+
+  route
+}
+
+// The fewest tilts that serve the order, or none if it can't be served.
+pub fn solve(start: Tray) -> List<Direction>? {
+  var search = Search(start)
+  while search.next() is some(route) {
+    if route.tray.is_served() { return route.tilts }
+  }
+
+  none
+}
+
+// All that can differ between two trays in one search. The order of the spills doesn't count.
+fn fingerprint(tray: Tray) -> Text {
+  var text = ""
+  for bottle in tray.bottles {
+    text.add(
+      "{bottle.cell.column}{bottle.cell.row}{if bottle.is_sealed { bottle.fizz } else { 9 }}"
+    )
+  }
+
+  for square in tray.syrup.map(cell => cell.row * 10 + cell.column).sorted() {
+    text.add(" {square}")
+  }
+
+  text
+}
