@@ -1,8 +1,8 @@
 // The trays of the game, in the order that they're played. diagram.stet explains the pictures.
 // They're built when the page is compiled, so one whose solution doesn't work stops the build.
-import ./diagram
-import ./grid { Direction }
-import ./puzzle { Puzzle }
+import ./rules/diagram
+import ./rules/grid { Direction }
+import ./rules/puzzle { Puzzle }
 
 // Saved scores are filed under the title, so renaming an order forgets its score.
 pub data Order { key title: Text, tip: Text, puzzle: Puzzle }

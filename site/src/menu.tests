@@ -1,5 +1,5 @@
-import ./search { Search, solve }
-import ./turn { replay }
+import ./rules/search { Search, solve }
+import ./rules/turn { replay }
 
 test "every tray's solution leaves each ordered bottle sealed on its coaster" {
   for listed in orders {
