@@ -1,0 +1,48 @@
+.stage {
+  --button: clamp(2.25rem, 6vmin, 3.25rem);
+  /* The tray is as large as fits between the sign above it and the message below. */
+  --tallest: max(16rem, 100dvh - 11.5rem - 2 * var(--button));
+  display: grid;
+  grid-template:
+    ". up ." var(--button)
+    "left tray right" auto
+    ". down ." var(--button)
+    / var(--button) minmax(0, min(45rem, var(--tallest) * var(--aspect))) var(--button);
+  justify-content: center;
+}
+
+.tray { grid-area: tray; aspect-ratio: var(--aspect); }
+
+canvas {
+  display: block;
+  width: 100%;
+  border-radius: 9%;
+  box-shadow: 0 1.5rem 2.5rem -0.5rem rgb(0 15 15 / 0.6);
+}
+
+.tilt {
+  z-index: 1;
+  display: grid;
+  place-items: center;
+  place-self: center;
+  width: calc(var(--button) - 0.6rem);
+  height: calc(var(--button) - 0.6rem);
+  min-height: 0;
+  padding: 0;
+  border-radius: 2rem;
+  background: rgb(255 248 230 / 0.12);
+  color: var(--cream);
+  font-size: 1.4rem;
+  transition: background 0.15s, color 0.15s;
+}
+
+.tilt:hover { background: var(--cream); color: var(--ink); }
+.tilt-up, .tilt-down { width: 6rem; }
+.tilt-left, .tilt-right { height: 6rem; }
+.tilt-up { grid-area: up; }
+.tilt-down { grid-area: down; }
+.tilt-left { grid-area: left; }
+.tilt-right { grid-area: right; }
+.tilt-right :global(svg) { rotate: 90deg; }
+.tilt-down :global(svg) { rotate: 180deg; }
+.tilt-left :global(svg) { rotate: 270deg; }

@@ -1,0 +1,47 @@
+// The tray on its canvas, with a button for tilting on each side.
+import browser
+import icons { Icon }
+import ./paint/picture { paint_picture, span }
+import ./play
+import ./rules/grid { Direction }
+
+// The widest that the style sheet lets the tray grow, in CSS pixels.
+const widest = 720.0
+
+pub view Stage() {
+  live floor = play.game.tray.floor
+
+  <div class="stage" style.--aspect={span(@floor.columns) / span(@floor.rows)}>
+    <div class="tray">
+      <canvas role="img" aria-label="The tray" on.mount={await animate(element)}></canvas>
+    </div>
+    for direction in Direction.all {
+      <button
+        class="plain tilt tilt-{direction.name}"
+        aria-label="Tilt {direction.name}"
+        on.click={play.tilt(direction)}
+      >
+        <Icon name={icons.chevron_up}/>
+      </button>
+    }
+  </div>
+}
+
+fn animate(canvas: HTMLCanvasElement) {
+  pen = canvas.get_context("2d") else return
+  loop {
+    now = await Window.next_frame()
+    fit(canvas)
+    paint_picture(pen, play.game.tray, now / 1000.0)
+  }
+}
+
+// Gives the canvas the tray's shape, and enough pixels to be sharp on this screen.
+fn fit(canvas: HTMLCanvasElement) {
+  floor = play.game.tray.floor
+  across = min(widest, F64(Window.size().0)) * window.device_pixel_ratio.clamp(1.0, 3.0)
+  width = across.to_int_clamped()
+  height = (across * span(floor.rows) / span(floor.columns)).to_int_clamped()
+  if canvas.width != width { canvas.width = width }
+  if canvas.height != height { canvas.height = height }
+}
