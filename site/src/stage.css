@@ -11,13 +11,20 @@
   justify-content: center;
 }
 
-.tray { grid-area: tray; aspect-ratio: var(--aspect); }
+.tray { grid-area: tray; aspect-ratio: var(--aspect); perspective: 70rem; }
 
 canvas {
   display: block;
   width: 100%;
   border-radius: 9%;
   box-shadow: 0 1.5rem 2.5rem -0.5rem rgb(0 15 15 / 0.6);
+}
+
+@media (prefers-reduced-motion: no-preference) {
+  canvas {
+    transform: rotateY(calc(var(--lean-x) * 13deg)) rotateX(calc(var(--lean-y) * -13deg));
+    transition: transform 0.2s ease-out;
+  }
 }
 
 .tilt {

@@ -4,15 +4,17 @@ import icons { Icon }
 import ./paint/picture { paint_picture, span }
 import ./play
 import ./rules/grid { Direction }
+import ./show
 
 // The widest that the style sheet lets the tray grow, in CSS pixels.
 const widest = 720.0
 
 pub view Stage() {
   live floor = play.game.tray.floor
+  live lean = if show.time < show.playback.level_at { show.playback.direction } else { none }
 
   <div class="stage" style.--aspect={span(@floor.columns) / span(@floor.rows)}>
-    <div class="tray">
+    <div class="tray" style.--lean-x={@lean?.dx else 0} style.--lean-y={@lean?.dy else 0}>
       <canvas role="img" aria-label="The tray" on.mount={await animate(element)}></canvas>
     </div>
     for direction in Direction.all {
@@ -32,9 +34,11 @@ fn animate(canvas: HTMLCanvasElement) {
   loop {
     now = await Window.next_frame()
     fit(canvas)
-    paint_picture(pen, play.game.tray, now / 1000.0)
+    paint_picture(pen, show.playback, show.time, if is_calm() { 0.0 } else { now / 1000.0 })
   }
 }
+
+fn is_calm() -> Bool { Window.matches_media("(prefers-reduced-motion: reduce)") }
 
 // Gives the canvas the tray's shape, and enough pixels to be sharp on this screen.
 fn fit(canvas: HTMLCanvasElement) {

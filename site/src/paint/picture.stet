@@ -1,26 +1,55 @@
 // Paints one whole frame.
 import browser
 import ../flavor { flavor_of }
+import ../playback { Move, Playback }
 import ../rules/bottle { Bottle }
 import ../rules/grid { Cell }
-import ../rules/tray { Floor, Tray }
+import ../rules/tray { Floor }
+import ./effects { paint_blast, paint_knock, paint_queue_tag }
 import ./floor { paint_coaster, paint_coaster_mark, paint_glass, paint_syrup, paint_tray, rim }
-import ./pen { Pen, center, square }
+import ./pen { Pen, Point, center, square }
 import ./soda { paint_bottle, paint_gauge }
 
 // The length of so many squares and the rim at each end, in the painters' units.
 pub fn span(squares: Int) -> F64 { F64(squares) * square + 2.0 * rim }
 
-pub fn paint_picture(pen: Pen, tray: Tray, clock: F64) {
+// `time` is how far the playback has got, and `clock` drives the things that never stop.
+pub fn paint_picture(pen: Pen, playback: Playback, time: F64, clock: F64) {
+  floor = playback.before.floor
   pen.reset()
-  zoom = F64(pen.canvas.width) / span(tray.floor.columns)
+  zoom = F64(pen.canvas.width) / span(floor.columns)
   pen.scale(zoom, zoom)
   pen.translate(rim, rim)
   pen.line_cap = :round
   pen.line_join = :round
-  paint_ground(pen, tray.floor, tray.bottles, tray.syrup)
-  for i, bottle in tray.bottles { paint_bottle(pen, i, bottle, center(bottle.cell), clock) }
-  for bottle in tray.bottles { paint_gauge(pen, bottle, center(bottle.cell)) }
+
+  bottles = playback.bottles_at(time)
+  places = List.filled_by(bottles.size, i => place_of(playback, i, bottles[i], time))
+  paint_ground(pen, floor, bottles, playback.syrup_at(time))
+  for i, bottle in bottles { paint_bottle(pen, i, bottle, places[i], clock) }
+  for i, bottle in bottles { paint_gauge(pen, bottle, places[i]) }
+  for move in playback.moves { paint_knock(pen, playback, move, time) }
+  for blast in playback.blasts { paint_blast(pen, blast.shot, time) }
+  for (i, turn) in playback.queue_at(time) { paint_queue_tag(pen, places[i], turn) }
+}
+
+fn place_of(playback: Playback, index: Int, bottle: Bottle, time: F64) -> Point {
+  var at = center(bottle.cell)
+  for move in playback.moves {
+    if move.slide.bottle != index or time < move.start { continue }
+    units = if time < move.end { move.covered(time) * square } else { recoil(move, bottle, time) }
+    at = at.moved(move.slide.direction, units)
+  }
+
+  at
+}
+
+// A bottle doesn't fill its square, so it runs on to touch what it hit, and then rocks back.
+fn recoil(move: Move, bottle: Bottle, time: F64) -> F64 {
+  is_sideways = (bottle.cap.dx == 0) != (move.slide.direction.dx == 0)
+  reach = if is_sideways and move.slide.is_crash() { 38.0 } else { 13.0 }
+  since = time - move.end
+  reach * (-since * 14.0).exp() * (since * 30.0).sin()
 }
 
 fn paint_ground(pen: Pen, floor: Floor, bottles: [Bottle], syrup: [Cell]) {
