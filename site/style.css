@@ -41,3 +41,14 @@ body {
 }
 
 .sign em { display: inline-block; color: var(--gold); rotate: -5deg; }
+
+main {
+  display: grid;
+  grid-template-columns: minmax(0, 1fr) 20rem;
+  align-items: center;
+  gap: 0.5rem 1.5rem;
+}
+
+@media (max-width: 52rem) and (orientation: portrait) {
+  main { grid-template-columns: minmax(0, 1fr); align-content: start; }
+}

@@ -1,12 +1,14 @@
-import ./play
+import ./keys
+import ./message { Message }
 import ./stage { Stage }
+import ./ticket { Ticket }
 
 view Page() {
-  <div class="diner light">
+  <div class="diner light" on.keydown={keys.press(event)}>
     <header class="sign"><h1>"Do Not " <em>"Shake"</em></h1></header>
     <main>
-      <Stage/>
-      <p role="status">{play.game.tilts.size.with_noun("tilt", "tilts")}</p>
+      <div><Stage/><Message/></div>
+      <Ticket/>
     </main>
   </div>
 }

@@ -1,11 +1,82 @@
-import test_tabs { css, open_tab, role }
+import test_tabs { css }
+import ./player { figure, lines, open_game, status, tilt, watch }
 
 with test_tabs
 
 test "the buttons tilt the tray, and a tilt that moves nothing isn't counted" {
-  tab = open_tab("/")
+  tab = open_game()
   tab.click("Tilt down")
-  expect tab.texts(role(:status)) == ["0 tilts"]
+  expect status(tab) == "Nothing can slide down, so that tilt wasn't counted."
+  expect figure(tab, "tilts") == "0" and lines(tab) == ["Cherry", "fizz 0/5"]
   tab.click("Tilt left")
-  expect tab.texts(role(:status)) == ["1 tilt"]
+  watch(tab)
+  expect status(tab) == "Tilted left, with 1 knock."
+  expect figure(tab, "tilts") == "1" and lines(tab) == ["Cherry", "fizz 1/5"]
+}
+
+test "a tray is served, and the next one starts afresh" {
+  tab = open_game()
+  tilt(tab, "left up right")
+  expect status(tab) == "Served in 3 tilts. That can't be beaten."
+  expect lines(tab) == ["Cherry", "on coaster", "fizz 3/5"]
+  tab.press("left")
+  expect figure(tab, "tilts") == "3"
+  tab.press("enter")
+  expect tab.texts(css("hgroup > *")) == ["Breakfast · 2 of 6", "Sticky Business"]
+  expect figure(tab, "tilts") == "0" and figure(tab, "par") == "2" and tab.is_disabled("Undo")
+  tilt(tab, "right")
+  expect status(tab) == "Tilted right. Bottle 2 erupted."
+  expect lines(tab) == ["Cherry", "fizz 3/5", "Spare", "empty"]
+  expect tab.attribute(css("canvas"), "aria-label")
+    == "A tray of 5 columns and 4 rows. Bottle 1 at E2, cap down, coaster at D2. "
+      + "Bottle 2 at D4, cap up. Glasses at C1, B3. Syrup at D2, D3, D4."
+}
+
+test "shaking the order loses it, and the last tilt can be taken back" {
+  tab = open_game()
+  tilt(tab, "up down up down up")
+  expect status(tab) == "The cherry erupted, and the order has to arrive sealed."
+  tab.press("left")
+  expect figure(tab, "tilts") == "5"
+  tab.click("Take it back")
+  expect figure(tab, "tilts") == "4" and lines(tab) == ["Cherry", "fizz 4/5"]
+}
+
+test "undo, redo and restart, of which restart can be undone too" {
+  tab = open_game()
+  expect tab.is_disabled("Undo") and tab.is_disabled("Redo") and tab.is_disabled("Restart")
+  tilt(tab, "left up")
+  tab.click("Undo")
+  expect figure(tab, "tilts") == "1" and lines(tab) == ["Cherry", "fizz 1/5"]
+  tab.click("Redo")
+  tab.click("Restart")
+  expect figure(tab, "tilts") == "0" and lines(tab) == ["Cherry", "fizz 0/5"]
+  tab.press("z")
+  expect figure(tab, "tilts") == "2" and lines(tab) == ["Cherry", "fizz 2/5"]
+  tab.press("z")
+  tab.press("y")
+  tab.press("r")
+  tab.press("r")
+  tab.press("z")
+  expect figure(tab, "tilts") == "2"
+}
+
+test "a win isn't announced early, and undoing it halfway leaves nothing behind" {
+  tab = open_game()
+  tilt(tab, "left up")
+  tab.press("right")
+  expect status(tab) == "" and not tab.is_visible("Next tray")
+  tab.press("z")
+  test_tabs.wait(2s)
+  expect status(tab) == "Undone." and lines(tab) == ["Cherry", "fizz 2/5"]
+  tilt(tab, "right")
+  expect tab.is_visible("Next tray")
+}
+
+test "a held key tilts only once" {
+  tab = open_game()
+  tab.key_down("left")
+  tab.press("z")
+  tab.key_repeat("left")
+  expect figure(tab, "tilts") == "0"
 }

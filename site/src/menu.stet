@@ -5,18 +5,23 @@ import ./rules/grid { Direction }
 import ./rules/puzzle { Puzzle }
 
 // Saved scores are filed under the title, so renaming an order forgets its score.
-pub data Order { key title: Text, tip: Text, puzzle: Puzzle }
+pub data Order { key title: Text, heading: Text = "", tip: Text, puzzle: Puzzle }
 
 pub data Shift { key name: Text, orders: List<Order> }
 
 pub const shifts: List<Shift> = [
-  Shift { name: "Breakfast", orders: breakfast },
-  Shift { name: "Lunch", orders: lunch },
-  Shift { name: "Dinner", orders: dinner },
-  Shift { name: "Closing time", orders: closing },
+  shift("Breakfast", breakfast),
+  shift("Lunch", lunch),
+  shift("Dinner", dinner),
+  shift("Closing time", closing),
 ]
 
-pub const orders: List<Order> = breakfast + lunch + dinner + closing
+pub const orders: List<Order> = shifts.flat_map(each_shift => each_shift.orders)
+
+fn shift(name: Str, take listed: List<Order>) -> Shift {
+  for i in 0..listed.size { listed[i].heading = "{name} · {i + 1} of {listed.size}" }
+  Shift { name, orders: listed }
+}
 
 fn order(title: Str, tip: Str, solution: Str, picture: Str) -> Order {
   start = diagram.read(picture) else panic("the picture of {title} can't be read")

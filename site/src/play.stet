@@ -1,15 +1,63 @@
 // The tray that's being played, and what the player can do to it.
+import extra/undo
 import ./game { Game }
-import ./menu
+import ./menu { Order }
 import ./playback { Playback }
 import ./rules/grid { Direction }
 import ./show
+import ./words
 
 pub var order = menu.orders[0]
 pub var game = Game(menu.orders[0].puzzle)
+pub var history = undo.History<Game>.new()
+pub var notice: Text = words.how_to_tilt
+
+// The end isn't announced until it has been seen to happen.
+pub live outcome = if show.is_settled { @game.outcome() } else { :playing }
+
+pub fn begin(next: Order) {
+  @order = next
+  @game = Game(next.puzzle)
+  @history.clear()
+  jump(words.how_to_tilt)
+}
+
+pub fn begin_next() {
+  place = menu.orders.find(@order) else return
+  begin(menu.orders[(place + 1) % menu.orders.size])
+}
 
 pub fn tilt(direction: Direction) {
+  if @game.outcome() != :playing { return }
   before = copy @game
-  turn = @game.tilt(direction) else return
-  show.start(Playback.of(before.tray, turn))
+  if @game.tilt(direction) is some(turn) {
+    @history.record(before)
+    @notice = words.of_turn(turn)
+    show.start(Playback.of(before.tray, turn))
+  } else {
+    @notice = "Nothing can slide {direction.name}, so that tilt wasn't counted."
+    show.start(Playback { before: before.tray, direction, level_at: 0.2 })
+  }
+}
+
+pub fn step_back() {
+  if @history.undo(edit @game) { jump("Undone.") }
+}
+
+pub fn step_forward() {
+  if @history.redo(edit @game) { jump("Redone.") }
+}
+
+// Starting over is a step like any other, so it can be undone.
+pub fn start_over() {
+  if @game.tilts.is_empty() { return }
+  @history.record(@game)
+  @game = Game(@order.puzzle)
+  jump("Here's a fresh tray.")
+}
+
+// Shows the game as it now stands, with nothing to play out.
+fn jump(notice: Str) {
+  @notice = notice
+  show.hold(@game.tray)
 }

@@ -5,6 +5,7 @@ import ./paint/picture { paint_picture, span }
 import ./play
 import ./rules/grid { Direction }
 import ./show
+import ./words
 
 // The widest that the style sheet lets the tray grow, in CSS pixels.
 const widest = 720.0
@@ -15,7 +16,11 @@ pub view Stage() {
 
   <div class="stage" style.--aspect={span(@floor.columns) / span(@floor.rows)}>
     <div class="tray" style.--lean-x={@lean?.dx else 0} style.--lean-y={@lean?.dy else 0}>
-      <canvas role="img" aria-label="The tray" on.mount={await animate(element)}></canvas>
+      <canvas
+        role="img"
+        aria-label={words.of_tray(play.game)}
+        on.mount={await animate(element)}
+      ></canvas>
     </div>
     for direction in Direction.all {
       <button

@@ -1,0 +1,21 @@
+.message {
+  display: flex;
+  align-items: center;
+  justify-content: center;
+  gap: 1rem;
+  min-height: 4rem;
+  max-width: 38rem;
+  margin: 0 auto;
+  padding: 0.5rem 0.6rem 0.5rem 1.1rem;
+  border-radius: 1rem;
+  font-size: 1rem;
+}
+
+p { margin: 0; line-height: 1.3; }
+button { flex: none; min-height: 2.75rem; font-weight: 700; }
+.message-playing { text-align: center; }
+.message-served, .message-spoiled { background: var(--cream); color: var(--ink); font-weight: 600; }
+
+@media (max-width: 30rem) {
+  .message { font-size: 0.875rem; }
+}

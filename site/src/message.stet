@@ -1,0 +1,23 @@
+// The line under the tray, which says what happened and offers the next step.
+import ./play
+import ./show
+import ./words
+
+live text = match play.outcome {
+  :served => words.of_win(play.game)
+  :spoiled => words.of_loss(play.game)
+  :playing => if show.is_settled { play.notice } else { "" }
+}
+
+pub view Message() {
+  <div class="message message-{play.outcome.name}">
+    <p role="status">{@text}</p>
+    match play.outcome {
+      :served => <button class="primary" autofocus on.click={play.begin_next()}>"Next tray"</button>
+      :spoiled => <button class="primary" autofocus on.click={play.step_back()}>
+        "Take it back"
+      </button>
+      :playing => {}
+    }
+  </div>
+}

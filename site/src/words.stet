@@ -1,0 +1,55 @@
+// The sentences that tell the player what has happened.
+import ./flavor { flavor_of }
+import ./game { Game }
+import ./rules/bottle { Bottle, full }
+import ./rules/grid { Cell }
+import ./rules/turn { Turn }
+
+pub const how_to_tilt = "Tilt the tray with the arrow keys or the buttons round it."
+
+pub fn of_turn(turn: Turn) -> Text {
+  erupted = turn.eruptions.map(eruption => "{eruption.shot.bottle + 1}")
+  if not erupted.is_empty() {
+    return "Tilted {turn.direction.name}. Bottle {erupted.join(" erupted, then ")} erupted."
+  }
+
+  knocks = turn.slides.count(slide => slide.is_crash())
+  "Tilted {turn.direction.name}, with {if knocks == 0 { "no knocks" } else { knocks.with_noun("knock", "knocks") }}."
+}
+
+pub fn of_win(game: Game) -> Text {
+  over = game.tilts.size - game.puzzle.par()
+  verdict = if over <= 0 { "That can't be beaten." } else { "That's {over} over par." }
+  "Served in {game.tilts.size.with_noun("tilt", "tilts")}. {verdict}"
+}
+
+pub fn of_loss(game: Game) -> Text {
+  var lost = List<Text>()
+  for i, bottle in game.tray.bottles {
+    if bottle.is_ordered() and not bottle.is_sealed { lost.push(flavor_of(i, bottle).name) }
+  }
+
+  "The {lost.join(" and the ")} erupted, and the order has to arrive sealed."
+}
+
+pub fn of_fizz(bottle: Bottle) -> Text {
+  if bottle.is_sealed { "fizz {bottle.fizz}/{full}" } else { "empty" }
+}
+
+// The canvas in words, for someone who can't see it. Squares are named as on a map, from A1.
+pub fn of_tray(game: Game) -> Text {
+  tray = game.tray
+  var parts: List<Text> = ["A tray of {tray.floor.columns} columns and {tray.floor.rows} rows"]
+  for i, bottle in tray.bottles {
+    goal = bottle.coaster.map(cell => ", coaster at {square_name(cell)}") else ""
+    parts.push("Bottle {i + 1} at {square_name(bottle.cell)}, cap {bottle.cap.name}{goal}")
+  }
+
+  for (name, cells) in [("Glasses", tray.floor.glasses), ("Syrup", tray.syrup)] {
+    if not cells.is_empty() { parts.push("{name} at {cells.map(square_name).join(", ")}") }
+  }
+
+  parts.join(". ") + "."
+}
+
+fn square_name(cell: Cell) -> Text { "{Char(u8('A' + cell.column))}{cell.row + 1}" }
