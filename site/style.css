@@ -52,3 +52,11 @@ main {
 @media (max-width: 52rem) and (orientation: portrait) {
   main { grid-template-columns: minmax(0, 1fr); align-content: start; }
 }
+
+.sign button { color: var(--cream); font-weight: 700; }
+.sign button:hover { background: rgb(255 248 230 / 0.15); }
+
+dialog { background: var(--cream); color: var(--ink); }
+dialog > header { display: flex; align-items: center; gap: 0.75rem; }
+dialog > header h2 { margin: 0 auto 0 0; font: italic 700 1.7rem var(--font-heading); }
+dialog > header p { margin: 0; font-weight: 700; }

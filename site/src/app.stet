@@ -1,14 +1,23 @@
+import icons { Icon }
 import ./keys
 import ./message { Message }
+import ./panels
+import ./picker { Picker }
 import ./stage { Stage }
 import ./ticket { Ticket }
 
 view Page() {
   <div class="diner light" on.keydown={keys.press(event)}>
-    <header class="sign"><h1>"Do Not " <em>"Shake"</em></h1></header>
+    <header class="sign">
+      <h1>"Do Not " <em>"Shake"</em></h1>
+      <button class="ghost" on.click={panels.open(:menu)}>
+        <Icon name={icons.book_open}/>"Menu"
+      </button>
+    </header>
     <main>
       <div><Stage/><Message/></div>
       <Ticket/>
     </main>
+    if panels.shown == some(:menu) { <Picker on.close={panels.close()}/> }
   </div>
 }

@@ -1,9 +1,10 @@
 // The keyboard's commands.
 import widgets/shortcuts { Command }
+import ./panels
 import ./play
 import ./rules/grid { Direction }
 
-pub type Action = tilt(Direction) | undo | redo | restart
+pub type Action = tilt(Direction) | undo | redo | restart | menu
 
 pub const commands: List<Command<Action>> = [
   Command { id: :tilt(:up), label: "Tilt up", keys: "up" },
@@ -13,6 +14,7 @@ pub const commands: List<Command<Action>> = [
   Command { id: :undo, label: "Undo", keys: "z" },
   Command { id: :redo, label: "Redo", keys: "y" },
   Command { id: :restart, label: "Restart", keys: "r" },
+  Command { id: :menu, label: "Open the menu", keys: "m" },
 ]
 
 var listener = shortcuts.Listener()
@@ -25,5 +27,6 @@ pub fn press(event: KeyEvent) {
     :undo => play.step_back()
     :redo => play.step_forward()
     :restart => play.start_over()
+    :menu => panels.open(:menu)
   }
 }

@@ -3,6 +3,7 @@ import extra/undo
 import ./game { Game }
 import ./menu { Order }
 import ./playback { Playback }
+import ./progress
 import ./rules/grid { Direction }
 import ./show
 import ./words
@@ -15,7 +16,16 @@ pub var notice: Text = words.how_to_tilt
 // The end isn't announced until it has been seen to happen.
 pub live outcome = if show.is_settled { @game.outcome() } else { :playing }
 
+task resume {
+  if progress.last_opened() is some(last) { set_out(last) }
+}
+
 pub fn begin(next: Order) {
+  progress.remember(next)
+  set_out(next)
+}
+
+fn set_out(next: Order) {
   @order = next
   @game = Game(next.puzzle)
   @history.clear()
@@ -32,6 +42,7 @@ pub fn tilt(direction: Direction) {
   before = copy @game
   if @game.tilt(direction) is some(turn) {
     @history.record(before)
+    if @game.outcome() == :served { progress.record(@order, @game.tilts.size) }
     @notice = words.of_turn(turn)
     show.start(Playback.of(before.tray, turn))
   } else {

@@ -23,3 +23,8 @@ pub fn tilt(tab: BrowserTab, keys: Str) {
   for key in keys.words() { tab.press(key) }
   watch(tab)
 }
+
+pub fn choose(tab: BrowserTab, title: Str) {
+  tab.click("Menu")
+  tab.click(css(".tray-card .title", text: title))
+}

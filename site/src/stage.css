@@ -11,7 +11,7 @@
   justify-content: center;
 }
 
-.tray { grid-area: tray; aspect-ratio: var(--aspect); perspective: 70rem; }
+.tray { position: relative; grid-area: tray; aspect-ratio: var(--aspect); perspective: 70rem; }
 
 canvas {
   display: block;
@@ -25,6 +25,33 @@ canvas {
     transform: rotateY(calc(var(--lean-x) * 13deg)) rotateX(calc(var(--lean-y) * -13deg));
     transition: transform 0.2s ease-out;
   }
+}
+
+/* The stamp sits on the rim, so that the finished tray can be admired. */
+.stamp {
+  position: absolute;
+  z-index: 2;
+  bottom: calc(100% - 1.2rem);
+  left: 50%;
+  display: flex;
+  align-items: center;
+  gap: 0.5em;
+  padding: 0.2em 0.7em;
+  border: 0.2em double #b3202e;
+  border-radius: 0.6em;
+  background: var(--cream);
+  box-shadow: 0 0.3rem 1rem rgb(0 15 15 / 0.45);
+  color: #b3202e;
+  font: italic 700 clamp(1.2rem, 4vmin, 1.9rem) / 1.2 var(--font-heading);
+  white-space: nowrap;
+  translate: -50%;
+  rotate: -3deg;
+}
+
+@keyframes stamp { from { opacity: 0; scale: 2.2; } }
+
+@media (prefers-reduced-motion: no-preference) {
+  .stamp { animation: stamp 0.25s ease-in; }
 }
 
 .tilt {

@@ -5,6 +5,7 @@ import ./paint/picture { paint_picture, span }
 import ./play
 import ./rules/grid { Direction }
 import ./show
+import ./stars { Stars }
 import ./words
 
 // The widest that the style sheet lets the tray grow, in CSS pixels.
@@ -21,6 +22,11 @@ pub view Stage() {
         aria-label={words.of_tray(play.game)}
         on.mount={await animate(element)}
       ></canvas>
+      if play.outcome == :served {
+        <div class="stamp">
+          "Order up!" <Stars count={play.game.puzzle.stars(play.game.tilts.size)}/>
+        </div>
+      }
     </div>
     for direction in Direction.all {
       <button

@@ -2,6 +2,7 @@
 import icons { Icon }
 import ./flavor { flavor_of }
 import ./play
+import ./progress
 import ./rules/bottle { Bottle }
 import ./show
 import ./words
@@ -19,6 +20,9 @@ pub view Ticket() {
     <dl>
       <div><dt>"Tilts"</dt><dd id="tilts">{play.game.tilts.size}</dd></div>
       <div><dt>"Par"</dt><dd id="par">{play.game.puzzle.par()}</dd></div>
+      <div>
+        <dt>"Best"</dt><dd id="best">{progress.best(play.order).map(best => "{best}") else "–"}</dd>
+      </div>
     </dl>
     <div class="tools">
       <button disabled={not play.history.can_undo()} on.click={play.step_back()}>

@@ -1,0 +1,9 @@
+// Which dialog is open, if any.
+
+pub type Panel = menu
+
+pub var shown: Panel? = none
+
+pub fn open(panel: Panel) { @shown = panel }
+
+pub fn close() { @shown = none }

@@ -1,0 +1,74 @@
+import test_tabs { BrowserTab, css }
+import ./player { choose, figure, open_game, status, tilt }
+
+with test_tabs
+
+fn stars_on(tab: BrowserTab, selector: Str) -> Text? {
+  tab.attribute(css("{selector} .stars"), "aria-label")
+}
+
+test "the best score is kept, through a worse game and a reload" {
+  tab = open_game()
+  expect figure(tab, "best") == "–"
+  tilt(tab, "right left up right")
+  expect status(tab) == "Served in 4 tilts. That's 1 over par."
+  expect figure(tab, "best") == "4" and stars_on(tab, ".stamp") == "2 of 3 stars"
+  tab.press("r")
+  tilt(tab, "left up right")
+  expect figure(tab, "best") == "3" and stars_on(tab, ".stamp") == "3 of 3 stars"
+  tab.press("r")
+  tilt(tab, "right left up right")
+  expect stars_on(tab, ".stamp") == "2 of 3 stars"
+  tab.reload()
+  expect figure(tab, "best") == "3" and figure(tab, "tilts") == "0"
+}
+
+test "the menu adds up the stars, and a reload comes back to the chosen tray" {
+  tab = open_game()
+  tilt(tab, "right left up right")
+  choose(tab, "After You")
+  tilt(tab, "down right")
+  tab.reload()
+  expect tab.texts(css(".ticket h2")) == ["After You"]
+  tab.press("m")
+  expect figure(tab, "total") == "5 of 72 stars" and tab.count(css(".tray-card")) == 24
+  expect stars_on(tab, "[aria-current=true]") == "3 of 3 stars"
+}
+
+test "the tray can't be tilted from behind the menu, and closing that loses nothing" {
+  tab = open_game()
+  tilt(tab, "left")
+  tab.click("Menu")
+  tab.press("up")
+  tab.press("escape")
+  expect figure(tab, "tilts") == "1"
+  tilt(tab, "up")
+  expect figure(tab, "tilts") == "2"
+}
+
+test "a win is saved even if another tray is chosen before it has played out" {
+  tab = open_game()
+  for key in ["left", "up", "right"] { tab.press(key) }
+  choose(tab, "Bank Shot")
+  expect figure(tab, "tilts") == "0" and not tab.is_visible("Next tray")
+  choose(tab, "First Order")
+  expect figure(tab, "best") == "3"
+}
+
+test "two tabs keep each other's scores" {
+  first = open_game()
+  second = open_game()
+  choose(second, "Sticky Business")
+  tilt(second, "right left")
+  tilt(first, "left up right")
+  second.press("m")
+  expect figure(second, "total") == "6 of 72 stars"
+}
+
+test "saved scores that can't be read are ignored" {
+  tab = open_game()
+  tab.store(:local, "do-not-shake.scores", "[1, 2")
+  tab.reload()
+  tilt(tab, "left up right")
+  expect figure(tab, "best") == "3"
+}

@@ -1,0 +1,15 @@
+import json { Json }
+
+// What's saved between visits: the fewest tilts for each tray by its title, and the last one
+// opened.
+pub data Scores { best: Map<Text, Int> = Map(), last_opened: Text = "" }
+Scores is Json
+
+pub fn Scores.record(edit self, title: Str, tilts: Int) {
+  claim @best.get(title) == some(min(tilts, (old @best).get(title) else tilts))
+
+  // Playing a tray again can never lose or worsen any score.
+  claim every other, best in old @best { @best.get(other) is some(now) and now <= best }
+
+  @best[title] = min(tilts, @best.get(title) else tilts)
+}
