@@ -71,6 +71,7 @@ canvas {
 }
 
 .tilt:hover { background: var(--cream); color: var(--ink); }
+.tilt:disabled { opacity: 0; }
 .tilt-up, .tilt-down { width: 6rem; }
 .tilt-left, .tilt-right { height: 6rem; }
 .tilt-up { grid-area: up; }

@@ -32,6 +32,7 @@ pub view Stage() {
       <button
         class="plain tilt tilt-{direction.name}"
         aria-label="Tilt {direction.name}"
+        disabled={play.outcome != :playing}
         on.click={play.tilt(direction)}
       >
         <Icon name={icons.chevron_up}/>

@@ -8,7 +8,7 @@
   background: var(--cream);
   color: var(--ink);
   /* The bottom edge is torn off the pad. */
-  mask: conic-gradient(from -45deg at bottom, #0000, #000 1deg 89deg, #0000 90deg) 50% / calc(2 * var(--tooth)) 100%;
+  mask: conic-gradient(from -45deg at bottom, #0000, #000 1deg 89deg, #0000 90deg) 50% / calc(2 * var(--tooth)) calc(100% + 2px);
 }
 
 hgroup p, dt {
@@ -45,7 +45,7 @@ li {
 
 .flavor { margin-right: auto; font-weight: 700; }
 .fizz { font: 0.85rem ui-monospace, monospace; white-space: nowrap; }
-.parked { color: #1d7040; font-size: 0.75rem; font-weight: 700; white-space: nowrap; }
+.parked { line-height: 1; color: #1d7040; font-size: 0.75rem; font-weight: 700; white-space: nowrap; }
 .spent .flavor { font-weight: 400; text-decoration: line-through; }
 .spent .number-dot { opacity: 0.45; }
 
@@ -54,7 +54,8 @@ dl div { flex: 1; }
 dd { margin: 0; font: 700 2rem / 1.1 var(--font-sans); }
 
 .tools { display: grid; grid-template-columns: 1fr 1fr; gap: 0.5rem; }
-.tools button { min-height: 2.6rem; }
+.tools button { min-height: 2.6rem; background: #f3e4c0; font-weight: 600; }
+.tools button:enabled:hover { background: #ecd6a2; }
 
 /* On a phone the buttons come first, so that they're within reach of the tray. */
 @media (max-width: 52rem) and (orientation: portrait) {

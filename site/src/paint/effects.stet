@@ -3,7 +3,7 @@
 import browser
 import math { tau }
 import ../playback { Move, Playback }
-import ../rules/grid { opposite }
+import ../rules/grid { Direction, opposite }
 import ./pen {
   Pen, Point, angle, center, cream, disc, ink, outline, ring, scatter, slab, square, write,
 }
@@ -74,11 +74,28 @@ fn paint_flying_cap(pen: Pen, at: Point, part: F64) {
 }
 
 // Marks a full bottle with its place in the order of eruptions.
-pub fn paint_queue_tag(pen: Pen, at: Point, turn: Int) {
+pub fn paint_queue_tag(pen: Pen, at: Point, cap: Direction, turn: Int) {
   ring(pen, at.x, at.y, 52.0, "#ff6b4a", 5.0)
-  slab(pen, at.x - 30.0, at.y - 68.0, 60.0, 30.0, 15.0, ink)
+  paint_arrow(pen, at.moved(opposite(cap), 68.0), opposite(cap), 13.0, "#ff6b4a")
+
+  // The tag goes beside the bottle, where it hides neither the cap nor the gauge.
+  tag = at.moved(if cap.dx == 0 { :left } else { :up }, 51.0)
+  slab(pen, tag.x - 28.0, tag.y - 15.0, 56.0, 30.0, 15.0, ink)
   outline(pen, "#ff6b4a", 3.0)
-  write(pen, ordinal(turn), at.x, at.y - 53.0, 20.0, cream)
+  write(pen, ordinal(turn), tag.x, tag.y, 20.0, cream)
+}
+
+fn paint_arrow(pen: Pen, at: Point, direction: Direction, size: F64, color: Str) {
+  pen.save()
+  pen.translate(at.x, at.y)
+  pen.rotate(angle(direction))
+  pen.begin_path()
+  for (x, y) in [(size, 0.0), (-size, -1.2 * size), (-size, 1.2 * size)] { pen.line_to(x, y) }
+  pen.close_path()
+  pen.fill_style = color
+  pen.fill()
+  outline(pen, ink, 2.5)
+  pen.restore()
 }
 
 // A tray has at most nine bottles.

@@ -93,7 +93,7 @@ pub fn paint_coaster_mark(pen: Pen, cell: Cell, flavor: Flavor, number: Int) {
 pub fn paint_syrup(pen: Pen, cells: [Cell]) {
   pen.begin_path()
   for cell in cells { trace_puddle(pen, cell, cells) }
-  pen.fill_style = "rgb(190 112 22 / 0.8)"
+  pen.fill_style = "rgb(204 120 12 / 0.8)"
   pen.fill()
   for cell in cells {
     at = center(cell)
@@ -107,20 +107,21 @@ pub fn paint_syrup(pen: Pen, cells: [Cell]) {
 
 fn trace_puddle(pen: Pen, cell: Cell, cells: [Cell]) {
   at = center(cell)
-  trace_blob(pen, at.x, at.y, 36.0)
-  for i in 0..7 {
-    seed = cell.column * 53 + cell.row * 191 + i * 7
-    turn = (F64(i) + scatter(seed)) * tau / 7.0
-    trace_blob(
-      pen,
-      at.x + 26.0 * turn.cos(),
-      at.y + 26.0 * turn.sin(),
-      13.0 + 7.0 * scatter(seed + 1),
-    )
+  seed = cell.column * 53 + cell.row * 191
+  trace_blob(pen, at.x, at.y, 39.0)
+  for i in 0..6 {
+    turn = (F64(i) + scatter(seed + i)) * tau / 6.0
+    (reach, radius) = if i % 3 == 0 { (46.0, 3.5) } else { (22.0, 22.0) }
+    trace_blob(pen, at.x + reach * turn.cos(), at.y + reach * turn.sin(), radius)
   }
 
-  if cells.has(cell.moved(:right)) { pen.rect(at.x, at.y - 30.0, square, 60) }
-  if cells.has(cell.moved(:down)) { pen.rect(at.x - 30.0, at.y, 60, square) }
+  for direction in [Direction.right, Direction.down] {
+    if not cells.has(cell.moved(direction)) { continue }
+    for step in 1..10 {
+      between = at.moved(direction, 10.0 * F64(step))
+      trace_blob(pen, between.x, between.y, 33.0 + 5.0 * (F64(step) * tau / 10.0).cos())
+    }
+  }
 }
 
 fn trace_blob(pen: Pen, x: F64, y: F64, radius: F64) {
