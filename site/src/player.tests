@@ -1,5 +1,5 @@
 // What the page tests share.
-import test_tabs { BrowserTab, becomes_true, css, open_blank_tab }
+import test_tabs { BrowserTab, TestColor, becomes_true, css, open_blank_tab, wait }
 
 // Every frame is really painted, so the tests ask for few of them.
 pub fn open_game() -> BrowserTab {
@@ -28,3 +28,13 @@ pub fn choose(tab: BrowserTab, title: Str) {
   tab.click("Menu")
   tab.click(css(".tray-card .title", text: title))
 }
+
+// The color that's painted at a point of a square, whose middle is (0.5, 0.5). The rim is 0.34 of
+// a square wide.
+pub fn color_at(tab: BrowserTab, columns: Int, x: F64, y: F64) -> TestColor {
+  wait(400ms)
+  square = tab.bounding_box(css(".tray")).width / (F64(columns) + 0.68)
+  tab.color_at(css(".tray canvas"), (x + 0.34) * square, (y + 0.34) * square)
+}
+
+pub fn is_bare(color: TestColor) -> Bool { color.r > 230 and color.g > 215 and color.b > 180 }

@@ -11,7 +11,17 @@
   justify-content: center;
 }
 
-.tray { position: relative; grid-area: tray; aspect-ratio: var(--aspect); perspective: 70rem; }
+.tray {
+  position: relative;
+  grid-area: tray;
+  aspect-ratio: var(--aspect);
+  perspective: 70rem;
+  cursor: grab;
+  touch-action: none;
+  user-select: none;
+}
+
+.tray:active { cursor: grabbing; }
 
 canvas {
   display: block;
@@ -70,7 +80,7 @@ canvas {
   transition: background 0.15s, color 0.15s;
 }
 
-.tilt:hover { background: var(--cream); color: var(--ink); }
+.tilt.aimed, .tilt:active { background: var(--cream); color: var(--ink); }
 .tilt:disabled { opacity: 0; }
 .tilt-up, .tilt-down { width: 6rem; }
 .tilt-left, .tilt-right { height: 6rem; }

@@ -1,6 +1,8 @@
 // The tray on its canvas, with a button for tilting on each side.
 import browser
 import icons { Icon }
+import ./aim
+import ./paint/ghosts { paint_preview }
 import ./paint/picture { paint_picture, span }
 import ./play
 import ./rules/grid { Direction }
@@ -13,10 +15,17 @@ const widest = 720.0
 
 pub view Stage() {
   live floor = play.game.tray.floor
-  live lean = if show.time < show.playback.level_at { show.playback.direction } else { none }
 
   <div class="stage" style.--aspect={span(@floor.columns) / span(@floor.rows)}>
-    <div class="tray" style.--lean-x={@lean?.dx else 0} style.--lean-y={@lean?.dy else 0}>
+    <div
+      class="tray"
+      style.--lean-x={aim.lean.0}
+      style.--lean-y={aim.lean.1}
+      on.pointerdown={aim.press(event)}
+      on.pointermove={aim.move(event)}
+      on.pointerup={aim.lift(event)}
+      on.pointercancel={aim.cancel(event)}
+    >
       <canvas
         role="img"
         aria-label={words.of_tray(play.game)}
@@ -33,7 +42,10 @@ pub view Stage() {
         class="plain tilt tilt-{direction.name}"
         aria-label="Tilt {direction.name}"
         disabled={play.outcome != :playing}
+        class.aimed={aim.preview?.direction == some(direction)}
         on.click={play.tilt(direction)}
+        on.pointerenter={if not event.touch { aim.point_at(direction) }}
+        on.pointerleave={aim.point_at(none)}
       >
         <Icon name={icons.chevron_up}/>
       </button>
@@ -47,6 +59,7 @@ fn animate(canvas: HTMLCanvasElement) {
     now = await Window.next_frame()
     fit(canvas)
     paint_picture(pen, show.playback, show.time, if is_calm() { 0.0 } else { now / 1000.0 })
+    if aim.preview is some(preview) { paint_preview(pen, play.game.tray.bottles, preview) }
   }
 }
 

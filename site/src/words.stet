@@ -5,7 +5,7 @@ import ./rules/bottle { Bottle, full }
 import ./rules/grid { Cell }
 import ./rules/turn { Turn }
 
-pub const how_to_tilt = "Tilt the tray with the arrow keys or the buttons round it."
+pub const how_to_tilt = "Drag the tray and let go to tilt it, or use the arrows."
 
 pub fn of_turn(turn: Turn) -> Text {
   erupted = turn.eruptions.map(eruption => "{eruption.shot.bottle + 1}")
