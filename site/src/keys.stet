@@ -1,10 +1,11 @@
 // The keyboard's commands.
 import widgets/shortcuts { Command }
+import ./hint
 import ./panels
 import ./play
 import ./rules/grid { Direction }
 
-pub type Action = tilt(Direction) | undo | redo | restart | menu
+pub type Action = tilt(Direction) | undo | redo | restart | hint | menu
 
 pub const commands: List<Command<Action>> = [
   Command { id: :tilt(:up), label: "Tilt up", keys: "up" },
@@ -14,6 +15,7 @@ pub const commands: List<Command<Action>> = [
   Command { id: :undo, label: "Undo", keys: "z" },
   Command { id: :redo, label: "Redo", keys: "y" },
   Command { id: :restart, label: "Restart", keys: "r" },
+  Command { id: :hint, label: "Hint", keys: "h" },
   Command { id: :menu, label: "Open the menu", keys: "m" },
 ]
 
@@ -27,6 +29,7 @@ pub fn press(event: KeyEvent) {
     :undo => play.step_back()
     :redo => play.step_forward()
     :restart => play.start_over()
+    :hint => hint.give()
     :menu => panels.open(:menu)
   }
 }

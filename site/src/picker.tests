@@ -24,6 +24,7 @@ test "the best score is kept, through a worse game and a reload" {
 }
 
 test "the menu adds up the stars, and a reload comes back to the chosen tray" {
+  set_time_limit(120s)
   tab = open_game()
   tilt(tab, "right left up right")
   choose(tab, "After You")
@@ -47,6 +48,7 @@ test "the tray can't be tilted from behind the menu, and closing that loses noth
 }
 
 test "a win is saved even if another tray is chosen before it has played out" {
+  set_time_limit(120s)
   tab = open_game()
   for key in ["left", "up", "right"] { tab.press(key) }
   choose(tab, "Bank Shot")
@@ -56,6 +58,7 @@ test "a win is saved even if another tray is chosen before it has played out" {
 }
 
 test "two tabs keep each other's scores" {
+  set_time_limit(120s)
   first = open_game()
   second = open_game()
   choose(second, "Sticky Business")

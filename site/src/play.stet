@@ -67,6 +67,8 @@ pub fn start_over() {
   jump("Here's a fresh tray.")
 }
 
+pub fn say(notice: Str) { @notice = notice }
+
 // Shows the game as it now stands, with nothing to play out.
 fn jump(notice: Str) {
   @notice = notice

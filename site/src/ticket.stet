@@ -1,6 +1,7 @@
 // The waiter's ticket, which has the order, the score and the buttons.
 import icons { Icon }
 import ./flavor { flavor_of }
+import ./hint
 import ./play
 import ./progress
 import ./rules/bottle { Bottle }
@@ -33,6 +34,9 @@ pub view Ticket() {
       </button>
       <button disabled={play.game.tilts.is_empty()} on.click={play.start_over()}>
         <Icon name={icons.rotate_ccw}/>"Restart"
+      </button>
+      <button disabled={play.outcome != :playing} on.click={hint.give()}>
+        <Icon name={icons.lightbulb}/>"Hint"
       </button>
     </div>
   </aside>
