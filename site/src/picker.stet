@@ -23,6 +23,14 @@ pub view Picker(on.close) {
         <Icon name={icons.x}/>
       </button>
     </header>
+    <div class="specials">
+      <button on.click={play.begin_special(); on.close()}>
+        <Icon name={icons.calendar_heart}/>"Today's special"
+      </button>
+      <button on.click={play.begin_surprise(); on.close()}>
+        <Icon name={icons.dices}/>"Surprise me"
+      </button>
+    </div>
     for shift in menu.shifts {
       <h3>{shift.name}</h3>
       <div class="cards">

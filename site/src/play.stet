@@ -1,4 +1,6 @@
 // The tray that's being played, and what the player can do to it.
+import locale
+import time
 import extra/undo
 import ./game { Game }
 import ./menu { Order }
@@ -6,6 +8,7 @@ import ./playback { Playback }
 import ./progress
 import ./rules/grid { Direction }
 import ./show
+import ./specials
 import ./words
 
 pub var order = menu.orders[0]
@@ -32,10 +35,18 @@ fn set_out(next: Order) {
   jump(words.how_to_tilt)
 }
 
+// Past the end of the menu, the surprises never run out.
 pub fn begin_next() {
-  place = menu.orders.find(@order) else return
-  begin(menu.orders[(place + 1) % menu.orders.size])
+  place = menu.orders.find(@order) else menu.orders.size
+  if menu.orders.get(place + 1) is some(next) { begin(next) } else { begin_surprise() }
 }
+
+pub fn begin_special() {
+  today = locale.local_date(Clock.now()) else time.date(Clock.now())
+  set_out(specials.of_the_day(today))
+}
+
+pub fn begin_surprise() { set_out(specials.surprise(1 + Random.below(99_999))) }
 
 pub fn tilt(direction: Direction) {
   if @game.outcome() != :playing { return }

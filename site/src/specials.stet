@@ -1,0 +1,24 @@
+// The trays that aren't on the printed menu.
+import time { Date }
+import ./menu { Order }
+import ./rules/invent { invent }
+
+// Everyone gets the same tray on the same date.
+pub fn of_the_day(date: Date) -> Order {
+  Order {
+    title: "Special of {date}",
+    heading: "Today's special",
+    tip: "The kitchen makes up a new tray each day, and everyone gets the same one.",
+    puzzle: invent(date.day_number()),
+  }
+}
+
+// Its seed is negative, so that it's never the special of some day to come.
+pub fn surprise(number: Int) -> Order {
+  Order {
+    title: "Surprise No. {number}",
+    heading: "Off the menu",
+    tip: "This tray was made up just now. It can be served, but not without a pop.",
+    puzzle: invent(-number),
+  }
+}
