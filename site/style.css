@@ -53,7 +53,7 @@ main {
   main { grid-template-columns: minmax(0, 1fr); align-content: start; }
 }
 
-.sign button { color: var(--cream); font-weight: 700; }
+.sign button { background: none; color: var(--cream); font-weight: 700; }
 .sign button:hover { background: rgb(255 248 230 / 0.15); }
 
 dialog { background: var(--cream); color: var(--ink); }

@@ -3,6 +3,7 @@ import ./keys
 import ./message { Message }
 import ./panels
 import ./picker { Picker }
+import ./sound
 import ./stage { Stage }
 import ./ticket { Ticket }
 
@@ -12,6 +13,14 @@ view Page() {
       <h1>"Do Not " <em>"Shake"</em></h1>
       <button class="ghost" on.click={panels.open(:menu)}>
         <Icon name={icons.book_open}/>"Menu"
+      </button>
+      <button
+        class="ghost icon"
+        aria-label="Sound"
+        aria-pressed={sound.is_on}
+        on.click={sound.toggle()}
+      >
+        <Icon name={if sound.is_on { icons.volume_2 } else { icons.volume_x }}/>
       </button>
     </header>
     <main>

@@ -80,3 +80,11 @@ test "a held key tilts only once" {
   tab.key_repeat("left")
   expect figure(tab, "tilts") == "0"
 }
+
+test "the sound stays off after a reload" {
+  tab = open_game()
+  expect tab.attribute("Sound", "aria-pressed") == "true"
+  tab.click("Sound")
+  tab.reload()
+  expect tab.attribute("Sound", "aria-pressed") == "false"
+}

@@ -24,10 +24,20 @@ pub view Picker(on.close) {
       </button>
     </header>
     <div class="specials">
-      <button on.click={play.begin_special(); on.close()}>
+      <button
+        on.click={
+          play.begin_special()
+          on.close()
+        }
+      >
         <Icon name={icons.calendar_heart}/>"Today's special"
       </button>
-      <button on.click={play.begin_surprise(); on.close()}>
+      <button
+        on.click={
+          play.begin_surprise()
+          on.close()
+        }
+      >
         <Icon name={icons.dices}/>"Surprise me"
       </button>
     </div>

@@ -8,6 +8,7 @@ import ./playback { Playback }
 import ./progress
 import ./rules/grid { Direction }
 import ./show
+import ./sound
 import ./specials
 import ./words
 
@@ -50,6 +51,7 @@ pub fn begin_surprise() { set_out(specials.surprise(1 + Random.below(99_999))) }
 
 pub fn tilt(direction: Direction) {
   if @game.outcome() != :playing { return }
+  sound.wake()
   before = copy @game
   if @game.tilt(direction) is some(turn) {
     @history.record(before)

@@ -1,7 +1,9 @@
 // What's on the screen, which lags behind the game while a turn plays out.
+import ./cues { cues_between }
 import ./menu
 import ./playback { Playback }
 import ./rules/tray { Tray }
+import ./sound
 
 // Foam goes on settling for this many seconds after the last bottle has stopped.
 const afterglow = 2.5
@@ -23,7 +25,9 @@ pub action start(next: Playback) {
     now = await Window.next_frame()
 
     // A hidden tab gets no frames, and picks up where it left off.
-    @time += min(now - last_frame, 250.0) / 1000.0
+    later = @time + min(now - last_frame, 250.0) / 1000.0
+    for cue in cues_between(@playback, @time, later) { sound.play(cue) }
+    @time = later
     last_frame = now
   }
 }
