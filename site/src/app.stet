@@ -1,4 +1,5 @@
 import icons { Icon }
+import ./help { Help }
 import ./keys
 import ./message { Message }
 import ./panels
@@ -14,6 +15,9 @@ view Page() {
       <button class="ghost" on.click={panels.open(:menu)}>
         <Icon name={icons.book_open}/>"Menu"
       </button>
+      <button class="ghost icon" aria-label="How to play" on.click={panels.open(:help)}>
+        <Icon name={icons.circle_question_mark}/>
+      </button>
       <button
         class="ghost icon"
         aria-label="Sound"
@@ -28,5 +32,6 @@ view Page() {
       <Ticket/>
     </main>
     if panels.shown == some(:menu) { <Picker on.close={panels.close()}/> }
+    if panels.shown == some(:help) { <Help on.close={panels.close()}/> }
   </div>
 }

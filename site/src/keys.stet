@@ -5,7 +5,7 @@ import ./panels
 import ./play
 import ./rules/grid { Direction }
 
-pub type Action = tilt(Direction) | undo | redo | restart | hint | menu
+pub type Action = tilt(Direction) | undo | redo | restart | hint | menu | help
 
 pub const commands: List<Command<Action>> = [
   Command { id: :tilt(:up), label: "Tilt up", keys: "up" },
@@ -17,6 +17,7 @@ pub const commands: List<Command<Action>> = [
   Command { id: :restart, label: "Restart", keys: "r" },
   Command { id: :hint, label: "Hint", keys: "h" },
   Command { id: :menu, label: "Open the menu", keys: "m" },
+  Command { id: :help, label: "How to play", keys: "?" },
 ]
 
 var listener = shortcuts.Listener()
@@ -31,5 +32,6 @@ pub fn press(event: KeyEvent) {
     :restart => play.start_over()
     :hint => hint.give()
     :menu => panels.open(:menu)
+    :help => panels.open(:help)
   }
 }

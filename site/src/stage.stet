@@ -63,7 +63,8 @@ fn animate(canvas: HTMLCanvasElement) {
   }
 }
 
-fn is_calm() -> Bool { Window.matches_media("(prefers-reduced-motion: reduce)") }
+// Whether the player has asked their device for less motion.
+pub fn is_calm() -> Bool { Window.matches_media("(prefers-reduced-motion: reduce)") }
 
 // Gives the canvas the tray's shape, and enough pixels to be sharp on this screen.
 fn fit(canvas: HTMLCanvasElement) {
