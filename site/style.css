@@ -60,3 +60,9 @@ dialog { background: var(--cream); color: var(--ink); }
 dialog > header { display: flex; align-items: center; gap: 0.75rem; }
 dialog > header h2 { margin: 0 auto 0 0; font: italic 700 1.7rem var(--font-heading); }
 dialog > header p { margin: 0; font-weight: 700; }
+
+/* In a low window the ticket may have to scroll, but the tray stays in sight. */
+@media (max-height: 44rem) and (orientation: landscape) {
+  .diner { padding-top: 0.25rem; }
+  main { align-items: start; }
+}

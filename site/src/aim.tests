@@ -21,7 +21,7 @@ test "a drag shows where the bottle would stop, and tilts when it's let go" {
   expect has_ghost(tab) and figure(tab, "tilts") == "0"
   tab.pointer_up()
   watch(tab)
-  expect status(tab) == "Tilted left, with 1 knock."
+  expect status(tab) == "Tilted left, with 1 collision."
 }
 
 test "a drag that's brought back, or a click, tilts nothing" {
@@ -68,5 +68,5 @@ test "a swipe tilts, unless it's canceled or a second finger joins it" {
   tab.finger_move(tray, 200.0, 100.0)
   tab.finger_up()
   watch(tab)
-  expect status(tab) == "Tilted up, with 1 knock."
+  expect status(tab) == "Tilted up, with 1 collision."
 }

@@ -10,7 +10,7 @@ test "the buttons tilt the tray, and a tilt that moves nothing isn't counted" {
   expect figure(tab, "tilts") == "0" and lines(tab) == ["Cherry", "fizz 0/5"]
   tab.click("Tilt left")
   watch(tab)
-  expect status(tab) == "Tilted left, with 1 knock."
+  expect status(tab) == "Tilted left, with 1 collision."
   expect figure(tab, "tilts") == "1" and lines(tab) == ["Cherry", "fizz 1/5"]
 }
 

@@ -16,6 +16,6 @@ button { flex: none; min-height: 2.75rem; font-weight: 700; }
 .message-playing { text-align: center; }
 .message-served, .message-spoiled { background: var(--cream); color: var(--ink); font-weight: 600; }
 
-@media (max-width: 30rem) {
-  .message { font-size: 0.875rem; }
+@media (max-width: 30rem), (max-height: 32rem) {
+  .message { min-height: 3.4rem; padding-block: 0.3rem; font-size: 0.875rem; }
 }

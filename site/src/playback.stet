@@ -96,7 +96,8 @@ pub fn Playback.syrup_at(self, time: F64) -> List<Cell> {
 
 // The bottles that are waiting to erupt, each with its place among all of this turn's eruptions.
 pub fn Playback.queue_at(self, time: F64) -> List<(Int, Int)> {
-  done = @blasts.find_where(blast => blast.lit <= time < blast.shot.start) else return []
-  queue = @blasts[done].queue
-  List.filled_by(queue.size, i => (queue[i], done + i + 1))
+  done = @blasts.find_last_where(blast => blast.lit <= time) else return []
+  blast = @blasts[done]
+  places = List.filled_by(blast.queue.size, i => (blast.queue[i], done + i + 1))
+  if time < blast.shot.start { places } else { places[1..] }
 }

@@ -45,5 +45,6 @@ test "fizz shows only once the bottle has arrived" {
 test "places in the queue count on through the turn" {
   playback = playback_of("2^4 . / 1^4 .", :right)
   expect playback.blasts.map(blast => playback.queue_at(blast.lit)) == [[(0, 1), (1, 2)], [(1, 2)]]
+  expect playback.queue_at(playback.blasts[0].shot.start) == [(1, 2)]
   expect playback.queue_at(playback.duration).is_empty()
 }

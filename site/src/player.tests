@@ -1,10 +1,12 @@
 // What the page tests share.
 import test_tabs { BrowserTab, TestColor, becomes_true, css, open_blank_tab, wait }
 
-// Every frame is really painted, so the tests ask for few of them.
+// Every frame is really painted, so the tests ask for few of them. They ask for less motion too,
+// since the tray leans in real time and would move the pixels that they read.
 pub fn open_game() -> BrowserTab {
   tab = open_blank_tab()
   tab.set_frame_rate(5)
+  tab.set_reduced_motion(true)
   tab.visit("/")
   tab
 }

@@ -1,13 +1,14 @@
 .stage {
   --button: clamp(2.25rem, 6vmin, 3.25rem);
+  --side: var(--button);
   /* The tray is as large as fits between the sign above it and the message below. */
-  --tallest: max(16rem, 100dvh - 11.5rem - 2 * var(--button));
+  --tallest: max(13rem, 100dvh - 10rem - 2 * var(--button));
   display: grid;
   grid-template:
     ". up ." var(--button)
     "left tray right" auto
     ". down ." var(--button)
-    / var(--button) minmax(0, min(45rem, var(--tallest) * var(--aspect))) var(--button);
+    / var(--side) minmax(0, min(45rem, var(--tallest) * var(--aspect))) var(--side);
   justify-content: center;
 }
 
@@ -26,7 +27,7 @@
 canvas {
   display: block;
   width: 100%;
-  border-radius: 9%;
+  border-radius: 7%;
   box-shadow: 0 1.5rem 2.5rem -0.5rem rgb(0 15 15 / 0.6);
 }
 
@@ -91,3 +92,12 @@ canvas {
 .tilt-right :global(svg) { rotate: 90deg; }
 .tilt-down :global(svg) { rotate: 180deg; }
 .tilt-left :global(svg) { rotate: 270deg; }
+
+/* A phone has no width to spare, so the side buttons lie over the rim. */
+@media (max-width: 30rem) {
+  .stage { --side: 0.6rem; }
+  .tilt { background: #1f6566; }
+  .tilt-left, .tilt-right { width: 1.4rem; }
+  .tilt-left { justify-self: start; }
+  .tilt-right { justify-self: end; }
+}

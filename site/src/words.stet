@@ -13,8 +13,9 @@ pub fn of_turn(turn: Turn) -> Text {
     return "Tilted {turn.direction.name}. Bottle {erupted.join(" erupted, then ")} erupted."
   }
 
-  knocks = turn.slides.count(slide => slide.is_crash())
-  "Tilted {turn.direction.name}, with {if knocks == 0 { "no knocks" } else { knocks.with_noun("knock", "knocks") }}."
+  crashes = turn.slides.count(slide => slide.is_crash())
+  if crashes == 0 { return "Tilted {turn.direction.name}, without a knock." }
+  "Tilted {turn.direction.name}, with {crashes.with_noun("collision", "collisions")}."
 }
 
 pub fn of_win(game: Game) -> Text {

@@ -1,0 +1,72 @@
+import test_tabs { BrowserTab, TestColor, css, wait }
+import ./player { choose, color_at, is_bare, open_game, status, tilt }
+
+with test_tabs
+
+fn is_red(color: TestColor) -> Bool { color.r > color.g + 70 and color.b > color.g }
+
+fn is_icy(color: TestColor) -> Bool { color.b > color.r + 20 }
+
+fn is_amber(color: TestColor) -> Bool { color.r > 190 and 120 < color.g < 170 and color.b < 90 }
+
+fn is_dark(color: TestColor) -> Bool { color.r < 120 and color.g < 100 }
+
+// The lamps beside an upright bottle, from the bottom up.
+fn lamps(tab: BrowserTab, columns: Int, column: F64, row: F64) -> List<Bool> {
+  List.filled_by(5, i => color_at(tab, columns, column + 0.87, row + 0.78 - 0.14 * F64(i)).r > 240)
+}
+
+test "the canvas shows each thing on its square, and a lamp for each level of fizz" {
+  tab = open_game()
+  expect is_icy(color_at(tab, 4, 3.18, 1.5)) and is_bare(color_at(tab, 4, 1.18, 3.5))
+  expect is_red(color_at(tab, 4, 2.12, 1.5)) and is_red(color_at(tab, 4, 2.6, 3.85))
+  expect lamps(tab, 4, 2.0, 3.0) == [false, false, false, false, false]
+  tilt(tab, "left up")
+  wait(1s)
+  expect is_bare(color_at(tab, 4, 2.6, 3.85)) and is_red(color_at(tab, 4, 0.6, 1.85))
+  expect lamps(tab, 4, 0.0, 1.0) == [true, true, false, false, false]
+}
+
+test "a stripe is painted where the bottle flew, and undoing wipes it up" {
+  set_time_limit(120s)
+  tab = open_game()
+  choose(tab, "Sticky Business")
+  tilt(tab, "right")
+  wait(2s)
+  expect is_amber(color_at(tab, 5, 3.5, 2.5)) and is_bare(color_at(tab, 5, 3.5, 0.5))
+  tab.press("z")
+  expect is_bare(color_at(tab, 5, 3.5, 2.5))
+}
+
+test "bottles that fill together are tagged while they wait, and go in that order" {
+  set_time_limit(120s)
+  tab = open_game()
+  choose(tab, "Window Seats")
+  tab.press("right")
+  wait(600ms)
+
+  // Bottle 3 has stopped at E2 and bottle 4 at F1, and a tag lies to the left of each.
+  expect is_dark(color_at(tab, 6, 3.77, 1.5)) and is_dark(color_at(tab, 6, 4.77, 0.5))
+  wait(4s)
+  expect status(tab) == "Tilted right. Bottle 3 erupted, then 4 erupted."
+  expect is_bare(color_at(tab, 6, 3.77, 1.5))
+}
+
+test "the tray and its message fit on a phone, either way up" {
+  set_time_limit(120s)
+  tab = open_game()
+  choose(tab, "Last Call")
+  for (width, height) in [(360, 700), (844, 390)] {
+    tab.resize(width, height)
+    expect not tab.overflows_horizontally(css("html"))
+    for target in [css(".message"), "Undo"] {
+      box = tab.bounding_box(target)
+      expect box.y + box.height <= F64(height)
+    }
+  }
+}
+
+test "nothing that's clicked at random breaks the page" {
+  set_time_limit(240s)
+  open_game().run_random_steps(60)
+}
