@@ -18,10 +18,7 @@ pub fn settle(edit tray: Tray) -> List<Eruption> {
   claim if old tray.bottles.all(bottle => not bottle.is_full()) { tray == old tray }
 
   // No bottle erupts twice: it has to be sealed beforehand, and it's empty for good afterward.
-  claim every a in 0..result.size {
-    every b in 0..a { result[a].shot.bottle != result[b].shot.bottle }
-  }
-
+  claim are_all_different(result)
   claim are_emptied(old tray.bottles, tray.bottles, result)
 
   spec start = tray
@@ -94,5 +91,11 @@ pub spec fn are_emptied(before: [Bottle], after: [Bottle], eruptions: [Eruption]
     } else {
       after[i].is_sealed == bottle.is_sealed
     }
+  }
+}
+
+pub spec fn are_all_different(eruptions: [Eruption]) -> Bool {
+  every a in 0..eruptions.size {
+    every b in 0..a { eruptions[a].shot.bottle != eruptions[b].shot.bottle }
   }
 }

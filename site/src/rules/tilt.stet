@@ -22,6 +22,9 @@ pub fn slide_all(edit tray: Tray, direction: Direction) -> List<Slide> {
     tray.bottles[i] == Bottle { ..before, cell: tray.bottles[i].cell, fizz: tray.bottles[i].fizz }
   }
 
+  // The slides that are reported are the ones that happened.
+  claim every slide in result { is_true_account(old tray, tray, slide) }
+
   // A bottle that stays put gains nothing, unless another one has slid up against it.
   claim every i in 0..tray.bottles.size { is_fair(old tray, tray, i, direction) }
 
@@ -31,6 +34,10 @@ pub fn slide_all(edit tray: Tray, direction: Direction) -> List<Slide> {
   for done, bottle in order {
     invariant every k in done..order.size {
       tray.bottles[order[k]].cell == start.bottles[order[k]].cell
+    }
+
+    invariant slides.size == done and every k, slide in slides {
+      slide.bottle == order[k] and is_true_account(start, tray, slide)
     }
 
     invariant every i in 0..tray.bottles.size { is_fair(start, tray, i, direction) }
@@ -51,6 +58,13 @@ fn low_side_first(tray: Tray, direction: Direction) -> List<Int> {
   var order = List.filled_by(tray.bottles.size, i => i)
   order.sort_by(i => -tray.bottles[i].cell.lead(direction))
   order
+}
+
+spec fn is_true_account(before: Tray, after: Tray, slide: Slide) -> Bool {
+  0 <= slide.bottle < before.bottles.size
+    and slide.force == :gravity
+    and slide.from == before.bottles[slide.bottle].cell
+    and slide.to() == after.bottles[slide.bottle].cell
 }
 
 spec fn is_fair(before: Tray, after: Tray, bottle: Int, direction: Direction) -> Bool {

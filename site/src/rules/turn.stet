@@ -1,5 +1,5 @@
 // A turn is one tilt and all that follows from it.
-import ./eruption { Eruption, are_emptied, are_same_bottles, settle }
+import ./eruption { Eruption, are_all_different, are_emptied, are_same_bottles, settle }
 import ./grid { Direction }
 import ./slide { Slide }
 import ./tilt { slide_all }
@@ -12,6 +12,10 @@ pub fn take_turn(edit tray: Tray, direction: Direction) -> Turn {
   claim tray.floor == old tray.floor and are_same_bottles(old tray.bottles, tray.bottles)
   claim every bottle in tray.bottles { not bottle.is_full() }
   claim are_emptied(old tray.bottles, tray.bottles, result.eruptions)
+  claim are_all_different(result.eruptions)
+
+  // However many turns go by, a bottle that has erupted can't be sealed again.
+  claim every i, before in old tray.bottles { before.is_sealed or not tray.bottles[i].is_sealed }
 
   slides = slide_all(edit tray, direction)
   Turn { direction, slides, eruptions: settle(edit tray) }
