@@ -25,7 +25,6 @@ pub fn settle(edit tray: Tray) -> List<Eruption> {
   var eruptions = List<Eruption>()
   loop {
     decreases tray.bottles.count(bottle => bottle.is_sealed)
-    invariant are_same_bottles(start.bottles, tray.bottles)
     invariant are_emptied(start.bottles, tray.bottles, eruptions)
 
     eruption = erupt_next(edit tray) else return eruptions

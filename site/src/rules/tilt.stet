@@ -40,6 +40,7 @@ pub fn slide_all(edit tray: Tray, direction: Direction) -> List<Slide> {
       slide.bottle == order[k] and is_true_account(start, tray, slide)
     }
 
+    // No bottle slides twice, so one that has run into another is still lying against it.
     invariant every i in 0..tray.bottles.size { is_fair(start, tray, i, direction) }
 
     slides.push(tray.push(bottle, direction, :gravity))
