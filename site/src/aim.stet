@@ -1,5 +1,6 @@
 // The tilt that the player is thinking about, by dragging the tray or pointing at a button.
 import extra/gestures
+import ./panels
 import ./play
 import ./preview { Preview }
 import ./rules/grid { Direction }
@@ -64,9 +65,9 @@ pub fn cancel(event: PointerEvent) {
   @pull = none
 }
 
-// An aim is only good for the tray that it was taken on.
+// An aim is only good for the tray that it was taken on, and while that's in sight.
 task forget_aim {
-  restart on play.game
+  restart on play.game, panels.shown
 
   @pull = none
   @pointed_at = none

@@ -43,6 +43,14 @@ test "a key that's pressed during a drag calls the drag off" {
   expect figure(tab, "tilts") == "1"
 }
 
+test "opening a dialog calls the drag off" {
+  tab = open_game()
+  pull_left(tab)
+  tab.press("?")
+  tab.pointer_up()
+  expect figure(tab, "tilts") == "0"
+}
+
 test "pointing at a button previews its tilt" {
   tab = open_game()
   tab.hover("Tilt left")
