@@ -66,6 +66,7 @@ test "a win isn't announced early, and undoing it halfway leaves nothing behind"
   tilt(tab, "left up")
   tab.press("right")
   expect status(tab) == "" and not tab.is_visible("Next tray")
+  expect lines(tab) == ["Cherry", "fizz 2/5"]
   tab.press("z")
   test_tabs.wait(2s)
   expect status(tab) == "Undone." and lines(tab) == ["Cherry", "fizz 2/5"]

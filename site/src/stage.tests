@@ -30,9 +30,14 @@ test "the canvas shows each thing on its square, and a lamp for each level of fi
 test "a stripe is painted where the bottle flew, and undoing wipes it up" {
   set_time_limit(120s)
   tab = open_game()
+  wait(400ms)
   choose(tab, "Sticky Business")
   tilt(tab, "right")
   wait(2s)
+
+  // The canvas has changed from a square to the shape of this tray, which is 5 by 4 inside its rim.
+  box = tab.bounding_box(css(".tray canvas"))
+  expect (box.width / box.height).is_near(5.68 / 4.68, 0.01)
   expect is_amber(color_at(tab, 5, 3.5, 2.5)) and is_bare(color_at(tab, 5, 3.5, 0.5))
   tab.press("z")
   expect is_bare(color_at(tab, 5, 3.5, 2.5))

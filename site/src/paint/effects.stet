@@ -106,6 +106,8 @@ table ordinal(turn: Int) -> Text {
   else => "{turn}th"
 }
 
+expect [1, 2, 3, 4].map(ordinal) == ["1st", "2nd", "3rd", "4th"]
+
 fn paint_star(pen: Pen, at: Point, radius: F64, points: Int, color: Str) {
   pen.begin_path()
   for i in 0..2 * points {
