@@ -27,7 +27,7 @@
 canvas {
   display: block;
   width: 100%;
-  border-radius: 7%;
+  border-radius: 8.5%;
   box-shadow: 0 1.5rem 2.5rem -0.5rem rgb(0 15 15 / 0.6);
 }
 
