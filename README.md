@@ -25,7 +25,9 @@ The brief left the details open, and these are the ones that were chosen.
 - Each collision adds one level of fizz to each sealed bottle in it. So a bottle that hits the rim
   and is then run into gains two. Resting against something adds nothing.
 - Five is full. Once the slides are over, full bottles erupt one at a time, and the next is always
-  the full one with the lowest number. Tags show the order, in the preview and as it happens.
+  the full one with the lowest number. A bottle that a ram fills can go ahead of one that's waiting.
+- In the preview and as it happens, each full bottle is tagged with the place at which it will really
+  erupt in that turn. So "1st" and "3rd" with no "2nd" mean that a ram is about to fill another.
 - An erupting bottle shoots away from its cap. A bottle that it hits, even from touching, takes a
   knock and slides on, and may ram another. The empty bottle stays on the tray and still slides.
 - An eruption leaves syrup on each square from its first to its last. A bottle that slides or is

@@ -2,6 +2,7 @@
 // and this only says when each thing is seen to happen. Times are in seconds from the tilt.
 import ./rules/bottle { Bottle }
 import ./rules/grid { Cell, Direction }
+import ./rules/queue { Tag, tags_after }
 import ./rules/slide { Slide }
 import ./rules/tray { Tray }
 import ./rules/turn { Turn }
@@ -17,7 +18,7 @@ pub data Move { slide: Slide, start: F64, end: F64 }
 
 // One eruption. From `lit` until the shot starts, `queue` has the full bottles, with this one
 // first.
-pub data Blast { lit: F64, queue: List<Int>, shot: Move }
+pub data Blast { lit: F64, queue: List<Tag>, shot: Move }
 
 pub data Playback {
   before: Tray,
@@ -32,10 +33,10 @@ pub fn Playback.of(before: Tray, turn: Turn) -> Playback {
   var moves = turn.slides.filter(slide => slide.squares > 0).map(slide => timed(slide, lean_time))
   level_at = moves.map(move => move.end).max() else 0.0
   var blasts = List<Blast>(), time = level_at
-  for eruption in turn.eruptions {
+  for done, eruption in turn.eruptions {
     fuse = if eruption.waiting.is_empty() { fuse_time } else { queue_fuse_time }
     shot = timed(eruption.shot, time + fuse)
-    blasts.push(Blast { lit: time, queue: [eruption.shot.bottle] + eruption.waiting, shot })
+    blasts.push(Blast { lit: time, queue: tags_after(turn.eruptions, done), shot })
     moves.push(shot)
     time = shot.end
     for slide in eruption.rams {
@@ -95,9 +96,7 @@ pub fn Playback.syrup_at(self, time: F64) -> List<Cell> {
 }
 
 // The bottles that are waiting to erupt, each with its place among all of this turn's eruptions.
-pub fn Playback.queue_at(self, time: F64) -> List<(Int, Int)> {
-  done = @blasts.find_last_where(blast => blast.lit <= time) else return []
-  blast = @blasts[done]
-  places = List.filled_by(blast.queue.size, i => (blast.queue[i], done + i + 1))
-  if time < blast.shot.start { places } else { places[1..] }
+pub fn Playback.queue_at(self, time: F64) -> List<Tag> {
+  blast = @blasts.last_where(blast => blast.lit <= time) else return []
+  if time < blast.shot.start { blast.queue } else { blast.queue[1..] }
 }

@@ -7,6 +7,11 @@ fn playback_of(rows: Str, direction: Direction) -> Playback {
   Playback.of(before, take_turn(edit tray, direction))
 }
 
+// Each tag that's showing, as its bottle's index and its place.
+fn tags_at(playback: Playback, time: F64) -> List<(Int, Int)> {
+  playback.queue_at(time).map(tag => (tag.bottle, tag.place))
+}
+
 test "a playback starts as the tray was, and ends as the rules left it" (
   seed: u32,
   tilts: List<Direction>,
@@ -32,7 +37,24 @@ test "the queue that's shown is the full bottles, lowest first" (
     for blast in playback.blasts {
       bottles = playback.bottles_at(blast.lit)
       full = List.filled_by(bottles.size, i => i).filter(i => bottles[i].fizz == 5)
-      expect playback.queue_at(blast.lit).map(place => place.0) == full
+      expect playback.queue_at(blast.lit).map(tag => tag.bottle) == full
+    }
+  }
+}
+
+test "a tag's place is the one at which its bottle really erupts" (
+  seed: u32,
+  tilts: List<Direction>,
+) {
+  var tray = crowded_tray(seed)
+  for direction in tilts {
+    before = copy tray
+    turn = take_turn(edit tray, direction)
+    playback = Playback.of(before, turn)
+    for blast in playback.blasts {
+      for tag in playback.queue_at(blast.lit) + playback.queue_at(blast.shot.start) {
+        expect turn.eruptions[tag.place - 1].shot.bottle == tag.bottle
+      }
     }
   }
 }
@@ -44,7 +66,13 @@ test "fizz shows only once the bottle has arrived" {
 
 test "places in the queue count on through the turn" {
   playback = playback_of("2^4 . / 1^4 .", :right)
-  expect playback.blasts.map(blast => playback.queue_at(blast.lit)) == [[(0, 1), (1, 2)], [(1, 2)]]
-  expect playback.queue_at(playback.blasts[0].shot.start) == [(1, 2)]
+  expect playback.blasts.map(blast => tags_at(playback, blast.lit)) == [[(0, 1), (1, 2)], [(1, 2)]]
+  expect tags_at(playback, playback.blasts[0].shot.start) == [(1, 2)]
   expect playback.queue_at(playback.duration).is_empty()
+}
+
+test "a waiting bottle's tag leaves room for one that a ram will put ahead of it" {
+  playback = playback_of("1^2 . 2>4 . / . 3^4 . .", :right)
+  expect playback.blasts.map(blast => tags_at(playback, blast.lit))
+    == [[(1, 1), (2, 3)], [(0, 2), (2, 3)], [(2, 3)]]
 }

@@ -57,6 +57,44 @@ test "bottles that fill together are tagged while they wait, and go in that orde
   expect is_bare(color_at(tab, 6, 3.77, 1.5))
 }
 
+// Where there's ink in the digit of the tag above F2. Fonts differ, so this can only be compared
+// with another reading.
+fn digit_on_tag(tab: BrowserTab) -> List<Bool> {
+  square = tab.bounding_box(css(".tray")).width / 6.68
+  List.filled_by(24, i => {
+    (x, y) = (5.33 + 0.03 * F64(i % 4), 0.93 + 0.025 * F64(i / 4))
+    is_dark(tab.color_at(css(".tray canvas"), (x + 0.34) * square, (y + 0.34) * square))
+  })
+}
+
+test "a bottle that erupts third is painted with the same tag from the preview on" {
+  set_time_limit(120s)
+  tab = open_game()
+  choose(tab, "The Long Way Round")
+  tilt(tab, "left")
+  tab.hover("Tilt right")
+  wait(400ms)
+  previewed = digit_on_tag(tab)
+
+  // Bottle 3 waits at F2 while bottle 2 is about to go, and then it's the only one left.
+  tab.press("right")
+  wait(1200ms)
+  expect digit_on_tag(tab) == previewed
+  wait(1900ms)
+  expect digit_on_tag(tab) == previewed
+
+  // By this other way, it's the first to erupt from that square.
+  tab.press("r")
+  tilt(tab, "right left")
+  tab.hover("Menu")
+  tab.hover("Tilt right")
+  wait(400ms)
+  first = digit_on_tag(tab)
+  tab.press("right")
+  wait(800ms)
+  expect digit_on_tag(tab) == first and first != previewed
+}
+
 test "the tray and its message fit on a phone, either way up" {
   set_time_limit(120s)
   tab = open_game()

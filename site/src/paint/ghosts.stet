@@ -12,8 +12,9 @@ pub fn paint_preview(pen: Pen, now: [Bottle], preview: Preview) {
     if ghost.cell != now[i].cell { paint_ghost(pen, i, ghost, center(now[i].cell), preview) }
   }
 
-  for place, i in preview.queue {
-    paint_queue_tag(pen, center(preview.bottles[i].cell), preview.bottles[i].cap, place + 1)
+  for tag in preview.queue {
+    ghost = preview.bottles[tag.bottle]
+    paint_queue_tag(pen, center(ghost.cell), ghost.cap, tag.place)
   }
 
   for i, ghost in preview.bottles {

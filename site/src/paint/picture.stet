@@ -30,7 +30,9 @@ pub fn paint_picture(pen: Pen, playback: Playback, time: F64, clock: F64) {
   for i, bottle in bottles { paint_gauge(pen, bottle, places[i]) }
   for move in playback.moves { paint_knock(pen, playback, move, time) }
   for blast in playback.blasts { paint_blast(pen, blast.shot, time) }
-  for (i, turn) in playback.queue_at(time) { paint_queue_tag(pen, places[i], bottles[i].cap, turn) }
+  for tag in playback.queue_at(time) {
+    paint_queue_tag(pen, places[tag.bottle], bottles[tag.bottle].cap, tag.place)
+  }
 }
 
 fn place_of(playback: Playback, index: Int, bottle: Bottle, time: F64) -> Point {
