@@ -37,5 +37,9 @@ pub fn Cell.lead(self, direction: Direction) -> Int {
 }
 
 claim every direction: Direction {
+  opposite(direction).dx == -direction.dx and opposite(direction).dy == -direction.dy
+}
+
+claim every direction: Direction {
   Cell { column: 0, row: 0 }.moved(direction) == Cell { column: direction.dx, row: direction.dy }
 }

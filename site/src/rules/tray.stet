@@ -2,6 +2,7 @@
 // tray in the game.
 import ./bottle { Bottle }
 import ./grid { Cell, Direction }
+import ./referee { is_within }
 import ./slide { Force, Slide, Stop }
 
 pub type Side = Int where 1 <= it <= 9
@@ -33,6 +34,19 @@ pub type Tray {
   claim every bottle in @bottles { @floor.is_open(bottle.cell) }
   claim are_apart(@bottles)
 
+  // No change, even one that's added later, moves a glass, wipes up syrup, reseals a bottle or lets
+  // the fizz out of a sealed one.
+  claim every method { is_irreversible(old self, self) }
+
+spec fn is_irreversible(before: Tray, after: Tray) -> Bool {
+  after.floor == before.floor
+    and after.bottles.size == before.bottles.size
+    and every cell in before.syrup { after.syrup.has(cell) }
+    and every i, was in before.bottles {
+      if after.bottles[i].is_sealed { was.is_sealed and after.bottles[i].fizz >= was.fizz }
+    }
+}
+
 fn are_apart(bottles: [Bottle]) -> Bool {
   every i, a in bottles {
     every j, b in bottles { i == j or a.cell != b.cell }
@@ -55,6 +69,8 @@ pub fn Tray.is_served(self) -> Bool {
 }
 
 pub fn Tray.is_spoiled(self) -> Bool {
+  claim result == any bottle in @bottles { bottle.coaster is not none and not bottle.is_sealed }
+
   @bottles.any(bottle => bottle.is_ordered() and not bottle.is_sealed)
 }
 
@@ -150,6 +166,12 @@ pub fn Tray.spill(edit self, slide: Slide) {
   claim @floor == old @floor and @bottles == old @bottles
   claim every cell in old @syrup { @syrup.has(cell) }
   claim every n in 0..=slide.squares { @syrup.has(slide.from.moved(slide.direction, squares: n)) }
+
+  // The stripe is sticky, and no other square has become so.
+  claim every cell: Cell {
+    @syrup.has(cell)
+      == ((old @syrup).has(cell) or is_within(slide.from, slide.squares, slide.direction, cell))
+  }
 
   for n in 0..=slide.squares {
     cell = slide.from.moved(slide.direction, squares: n)
