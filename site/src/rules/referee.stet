@@ -1,7 +1,139 @@
 // The rules as a referee would judge them, from how the tray lay before and after. None of this is
 // built. It's what the claims measure the code against, so it must never call the code that moves
 // or knocks a bottle, or believe what a slide says stopped it.
+import ./bottle { Bottle }
 import ./grid { Cell, Direction }
+import ./slide { Force }
+import ./tray { Floor, Tray }
+
+// A tilt slides every bottle until it meets something, and only collisions add fizz.
+pub spec fn is_lawful_tilt(before: Tray, after: Tray, direction: Direction) -> Bool {
+  after.floor == before.floor
+    and after.syrup == before.syrup
+    and after.bottles.size == before.bottles.size
+    and none_has_overtaken(before, after, direction)
+    and every i in 0..before.bottles.size {
+      has_run(before, after, i, direction)
+        and has_come_to_rest(before, after, i, direction)
+        and has_fizz_of_tilt(before, after, i, direction)
+    }
+}
+
+pub spec fn none_has_overtaken(before: Tray, after: Tray, direction: Direction) -> Bool {
+  every i, a in before.bottles {
+    every j, b in before.bottles {
+      if are_in_line(a.cell, b.cell, direction) and gap(a.cell, b.cell, direction) > 0 {
+        gap(after.bottles[i].cell, after.bottles[j].cell, direction) > 0
+      }
+    }
+  }
+}
+
+// The bottle has gone straight ahead, if anywhere, through no glass and over no syrup.
+pub spec fn has_run(before: Tray, after: Tray, bottle: Int, direction: Direction) -> Bool {
+  (from, to) = (before.bottles[bottle].cell, after.bottles[bottle].cell)
+  is_clear_run(before.floor, from, to, direction)
+    and every cell in after.syrup { not is_between(from, to, direction, cell) }
+}
+
+pub spec fn has_come_to_rest(before: Tray, after: Tray, bottle: Int, direction: Direction) -> Bool {
+  is_stuck(before, after, bottle) or is_blocked(after, after.bottles[bottle].cell, direction)
+}
+
+// In a tilt, a bottle takes one knock if it crashes, and one if another crashes into it.
+pub spec fn has_fizz_of_tilt(before: Tray, after: Tray, bottle: Int, direction: Direction) -> Bool {
+  was_run_into = any i, other in after.bottles {
+    has_crashed(before, after, i) and is_next(other.cell, after.bottles[bottle].cell, direction)
+  }
+
+  knocks = Int(has_crashed(before, after, bottle)) + Int(was_run_into)
+  has_taken(before.bottles[bottle], after.bottles[bottle], knocks)
+}
+
+// One bottle has run until it met something. Unless that was syrup, it took a knock if it had got
+// going, and so did a bottle that it met. A jet or a ram knocks the next bottle even from touching.
+pub spec fn is_lawful_push(
+  before: Tray,
+  after: Tray,
+  bottle: Int,
+  direction: Direction,
+  force: Force,
+) -> Bool {
+  (from, to) = (before.bottles[bottle].cell, after.bottles[bottle].cell)
+  is_halted = force != :jet and is_stuck(before, after, bottle)
+  has_hit = not is_halted and (to != from or force != :gravity)
+  is_free_run(before, from, to, direction, force)
+    and (is_halted or is_blocked(before, to, direction))
+    and has_taken(before.bottles[bottle], after.bottles[bottle], Int(has_hit and to != from))
+    and every i, was in before.bottles {
+      knocks = Int(has_hit and is_next(to, was.cell, direction))
+      i == bottle
+        or (after.bottles[i].cell == was.cell and has_taken(was, after.bottles[i], knocks))
+    }
+}
+
+// No glass or bottle lies on the way, and nor does syrup, unless a jet is skidding across it.
+pub spec fn is_free_run(
+  tray: Tray,
+  from: Cell,
+  to: Cell,
+  direction: Direction,
+  force: Force,
+) -> Bool {
+  is_clear_run(tray.floor, from, to, direction)
+    and every other in tray.bottles { not is_between(from, to, direction, other.cell) }
+    and (force == :jet or every cell in tray.syrup { not is_between(from, to, direction, cell) })
+}
+
+// Each knock has added a level, up to five, and nothing else has changed but the bottle's square.
+pub spec fn has_taken(was: Bottle, now: Bottle, knocks: Int) -> Bool {
+  now == Bottle { ..was, cell: now.cell, fizz: now.fizz }
+    and now.fizz == if was.is_sealed { min(was.fizz + knocks, 5) } else { was.fizz }
+}
+
+// It moved, and it wasn't syrup that stopped it.
+pub spec fn has_crashed(before: Tray, after: Tray, bottle: Int) -> Bool {
+  cell = after.bottles[bottle].cell
+  cell != before.bottles[bottle].cell and not after.syrup.has(cell)
+}
+
+// It moved, and ended in syrup.
+pub spec fn is_stuck(before: Tray, after: Tray, bottle: Int) -> Bool {
+  cell = after.bottles[bottle].cell
+  cell != before.bottles[bottle].cell and after.syrup.has(cell)
+}
+
+// The rim, a glass or a bottle is right in front of this square.
+pub spec fn is_blocked(tray: Tray, cell: Cell, direction: Direction) -> Bool {
+  faces_wall(tray.floor, cell, direction)
+    or any other in tray.bottles { is_next(cell, other.cell, direction) }
+}
+
+pub spec fn faces_wall(floor: Floor, cell: Cell, direction: Direction) -> Bool {
+  faces_rim = match direction {
+    :up => cell.row == 0
+    :right => cell.column == floor.columns - 1
+    :down => cell.row == floor.rows - 1
+    :left => cell.column == 0
+  }
+
+  faces_rim or any glass in floor.glasses { is_next(cell, glass, direction) }
+}
+
+pub spec fn is_clear_run(floor: Floor, from: Cell, to: Cell, direction: Direction) -> Bool {
+  are_in_line(from, to, direction)
+    and gap(from, to, direction) >= 0
+    and every glass in floor.glasses { not is_between(from, to, direction, glass) }
+}
+
+pub spec fn is_next(from: Cell, to: Cell, direction: Direction) -> Bool {
+  are_in_line(from, to, direction) and gap(from, to, direction) == 1
+}
+
+// Neither end counts.
+pub spec fn is_between(from: Cell, to: Cell, direction: Direction, cell: Cell) -> Bool {
+  are_in_line(from, cell, direction) and 0 < gap(from, cell, direction) < gap(from, to, direction)
+}
 
 // Whether two squares share the row or the column that runs this way.
 pub spec fn are_in_line(a: Cell, b: Cell, direction: Direction) -> Bool {

@@ -1,6 +1,9 @@
 // A tilt slides every bottle the same way.
 import ./bottle { Bottle, full }
 import ./grid { Direction }
+import ./referee {
+  faces_wall, has_fizz_of_tilt, has_run, is_lawful_tilt, is_next, is_stuck, none_has_overtaken, gap,
+}
 import ./slide { Slide }
 import ./tray { Tray }
 
@@ -8,6 +11,7 @@ import ./tray { Tray }
 // at a time, from the low side of the tray to the high side, therefore gives the same result.
 pub fn slide_all(edit tray: Tray, direction: Direction) -> List<Slide> {
   claim terminates
+  claim is_lawful_tilt(old tray, tray, direction)
   claim tray.floor == old tray.floor and tray.syrup == old tray.syrup
   claim tray.bottles.size == old tray.bottles.size
 
@@ -43,6 +47,19 @@ pub fn slide_all(edit tray: Tray, direction: Direction) -> List<Slide> {
     // No bottle slides twice, so one that has run into another is still lying against it.
     invariant every i in 0..tray.bottles.size { is_fair(start, tray, i, direction) }
 
+    invariant none_has_overtaken(start, tray, direction)
+    invariant every i in 0..tray.bottles.size { has_run(start, tray, i, direction) }
+
+    // What stopped a bottle has had its own turn, so it won't move away.
+    invariant every k in 0..done {
+      cell = tray.bottles[order[k]].cell
+      is_stuck(start, tray, order[k])
+        or faces_wall(tray.floor, cell, direction)
+        or any l in 0..done { is_next(cell, tray.bottles[order[l]].cell, direction) }
+    }
+
+    invariant every i in 0..tray.bottles.size { has_fizz_of_tilt(start, tray, i, direction) }
+
     slides.push(tray.push(bottle, direction, :gravity))
   }
 
@@ -54,6 +71,13 @@ fn low_side_first(tray: Tray, direction: Direction) -> List<Int> {
   claim every i in result { 0 <= i < tray.bottles.size }
   claim every a in 0..result.size {
     every b in 0..a { result[a] != result[b] }
+  }
+
+  claim every i in 0..tray.bottles.size { result.has(i) }
+  claim every a in 0..result.size {
+    every b in 0..a {
+      gap(tray.bottles[result[a]].cell, tray.bottles[result[b]].cell, direction) >= 0
+    }
   }
 
   var order = List.filled_by(tray.bottles.size, i => i)

@@ -2,7 +2,7 @@
 // tray in the game.
 import ./bottle { Bottle }
 import ./grid { Cell, Direction }
-import ./referee { is_within }
+import ./referee { is_free_run, is_lawful_push, is_within }
 import ./slide { Force, Slide, Stop }
 
 pub type Side = Int where 1 <= it <= 9
@@ -106,6 +106,7 @@ pub fn Tray.course(self, bottle: Int, direction: Direction, force: Force) -> Sli
     force == :jet or not @syrup.has(result.from.moved(direction, squares: n))
   }
 
+  claim is_free_run(self, result.from, result.to(), direction, force)
   claim result.squares == 0 or @obstacle(result.to()) is none
 
   // What it says stopped it is really there.
@@ -123,6 +124,7 @@ pub fn Tray.course(self, bottle: Int, direction: Direction, force: Force) -> Sli
   var squares = 0
   loop {
     decreases @floor.room(from, direction) - squares
+    invariant is_free_run(self, from, from.moved(direction, squares: squares), direction, force)
 
     next = from.moved(direction, squares: squares + 1)
     if @obstacle(next) is some(stop) {
@@ -145,6 +147,9 @@ pub fn Tray.push(edit self, bottle: Int, direction: Direction, force: Force) -> 
     moved = Bottle { ..before, cell: if i == bottle { result.to() } else { before.cell } }
     @bottles[i] == if result.knocks(i) { moved.knocked() } else { moved }
   }
+
+  // The claim above takes the slide's word for who was knocked, and this one doesn't.
+  claim is_lawful_push(old self, self, bottle, direction, force)
 
   slide = @course(bottle, direction, force)
   @bottles[bottle].cell = slide.to()
