@@ -1,18 +1,24 @@
 // Once a tilt's slides are over, full bottles erupt one at a time.
 import ./bottle { Bottle }
 import ./grid { opposite }
+import ./referee {
+  are_lawful_eruptions, is_ahead, has_crashed, has_slid_on, has_taken, is_among, is_hit_by_ram,
+  is_lawful_eruption, is_next,
+}
 import ./slide { Slide }
 import ./tray { Tray }
 
 pub data Eruption {
   waiting: List<Int>,  // The other bottles that were full at that moment.
   shot: Slide,
-  rams: List<Slide>,  // The bottle that the shot hit, then the one that it hit, and so on.
+  rams: List<Slide>,           // The bottle that the shot hit, then the one that it hit, and so on.
+  aftermath: ProofOnly<Tray>,  // The tray once these have all stopped.
 }
 
 // Erupts bottles until none is full, including any that an eruption fills.
 pub fn settle(edit tray: Tray) -> List<Eruption> {
   claim terminates
+  claim are_lawful_eruptions(old tray, result, tray)
   claim tray.floor == old tray.floor and are_same_bottles(old tray.bottles, tray.bottles)
   claim every bottle in tray.bottles { not bottle.is_full() }
   claim if old tray.bottles.all(bottle => not bottle.is_full()) { tray == old tray }
@@ -25,6 +31,7 @@ pub fn settle(edit tray: Tray) -> List<Eruption> {
   var eruptions = List<Eruption>()
   loop {
     decreases tray.bottles.count(bottle => bottle.is_sealed)
+    invariant are_lawful_eruptions(start, eruptions, tray)
     invariant are_emptied(start.bottles, tray.bottles, eruptions)
 
     eruption = erupt_next(edit tray) else return eruptions
@@ -49,30 +56,81 @@ fn erupt_next(edit tray: Tray) -> Eruption? {
     tray == old tray and every bottle in tray.bottles { not bottle.is_full() }
   }
 
+  claim if result is some(eruption) {
+    eruption.aftermath == tray and is_lawful_eruption(old tray, eruption, tray)
+  }
+
   queue = tray.full_bottles()
   first = try queue.first()
   tray.uncap(first)
   shot = tray.push(first, opposite(tray.bottles[first].cap), :jet)
   tray.spill(shot)
-  Eruption { waiting: queue[1..], shot, rams: pass_on(edit tray, shot) }
+  rams = pass_on(edit tray, shot)
+  Eruption { waiting: queue[1..], shot, rams, aftermath: proof_only(tray) }
 }
 
 // A rammed bottle slides off in the same direction, and rams whichever bottle it meets in turn.
 fn pass_on(edit tray: Tray, shot: Slide) -> List<Slide> {
-  proved require if shot.victim() is some(victim) { 0 <= victim < tray.bottles.size }
+  proved require if shot.victim() is some(victim) {
+    0 <= victim < tray.bottles.size
+      and is_next(shot.to(), tray.bottles[victim].cell, shot.direction)
+  }
+
   claim terminates
   claim tray.floor == old tray.floor and are_same_bottles(old tray.bottles, tray.bottles)
   claim every i, before in old tray.bottles { tray.bottles[i].is_sealed == before.is_sealed }
 
+  claim tray.syrup == old tray.syrup
+  claim every i in 0..tray.bottles.size {
+    is_accounted_for(old tray, shot, result, tray, i)
+      and is_among(result, i) == is_reached(old tray, shot, result, tray, i)
+  }
+
+  spec start = tray
   var rams = List<Slide>()
   var victim = shot.victim() else return rams
   loop {
     decreases tray.floor.room(tray.bottles[victim].cell, shot.direction)
+    invariant every i in 0..tray.bottles.size { is_accounted_for(start, shot, rams, tray, i) }
+    invariant every i in 0..tray.bottles.size {
+      (is_among(rams, i) or i == victim) == is_reached(start, shot, rams, tray, i)
+    }
+
+    // The blow only travels forward, so no bottle is rammed twice.
+    invariant is_ahead(shot.to(), tray.bottles[victim].cell, shot.direction)
+    invariant every i, bottle in tray.bottles {
+      if is_among(rams, i) {
+        is_ahead(bottle.cell, tray.bottles[victim].cell, shot.direction)
+      }
+    }
 
     ram = tray.push(victim, shot.direction, :ram)
     rams.push(ram)
     victim = ram.victim() else return rams
   }
+}
+
+// The shot has already knocked its own victim by the time that `before` shows.
+spec fn is_accounted_for(
+  before: Tray,
+  shot: Slide,
+  rams: [Slide],
+  after: Tray,
+  bottle: Int,
+) -> Bool {
+  (was, now) = (before.bottles[bottle], after.bottles[bottle])
+  is_hit = is_hit_by_ram(before, rams, after, bottle, shot.direction)
+  has_taken(was, now, Int(is_hit) + Int(has_crashed(before, after, bottle)))
+    and if is_among(rams, bottle) {
+      is_ahead(shot.to(), was.cell, shot.direction)
+        and has_slid_on(before, after, bottle, shot.direction)
+    } else {
+      now.cell == was.cell
+    }
+}
+
+spec fn is_reached(before: Tray, shot: Slide, rams: [Slide], after: Tray, bottle: Int) -> Bool {
+  shot.victim() == some(bottle) or is_hit_by_ram(before, rams, after, bottle, shot.direction)
 }
 
 // No bottle has come or gone, turned round, or changed its coaster.

@@ -2,8 +2,9 @@
 // built. It's what the claims measure the code against, so it must never call the code that moves
 // or knocks a bottle, or believe what a slide says stopped it.
 import ./bottle { Bottle }
+import ./eruption { Eruption }
 import ./grid { Cell, Direction }
-import ./slide { Force }
+import ./slide { Force, Slide }
 import ./tray { Floor, Tray }
 
 // A tilt slides every bottle until it meets something, and only collisions add fizz.
@@ -22,8 +23,8 @@ pub spec fn is_lawful_tilt(before: Tray, after: Tray, direction: Direction) -> B
 pub spec fn none_has_overtaken(before: Tray, after: Tray, direction: Direction) -> Bool {
   every i, a in before.bottles {
     every j, b in before.bottles {
-      if are_in_line(a.cell, b.cell, direction) and gap(a.cell, b.cell, direction) > 0 {
-        gap(after.bottles[i].cell, after.bottles[j].cell, direction) > 0
+      if is_ahead(a.cell, b.cell, direction) {
+        is_ahead(after.bottles[i].cell, after.bottles[j].cell, direction)
       }
     }
   }
@@ -48,6 +49,98 @@ pub spec fn has_fizz_of_tilt(before: Tray, after: Tray, bottle: Int, direction: 
 
   knocks = Int(has_crashed(before, after, bottle)) + Int(was_run_into)
   has_taken(before.bottles[bottle], after.bottles[bottle], knocks)
+}
+
+// Each eruption is lawful on the tray that the one before it left, and nothing else happens.
+pub spec fn are_lawful_eruptions(start: Tray, eruptions: [Eruption], end: Tray) -> Bool {
+  end == tray_after(start, eruptions, eruptions.size) and every k, eruption in eruptions {
+    is_lawful_eruption(tray_after(start, eruptions, k), eruption, eruption.aftermath)
+  }
+}
+
+pub spec fn tray_after(start: Tray, eruptions: [Eruption], done: Int) -> Tray {
+  if done == 0 { start } else { eruptions[done - 1].aftermath }
+}
+
+pub spec fn is_lawful_eruption(before: Tray, eruption: Eruption, after: Tray) -> Bool {
+  shot = eruption.shot
+  after.floor == before.floor
+    and after.bottles.size == before.bottles.size
+    and is_next_to_erupt(before, shot.bottle)
+    and has_shot_backward(before, shot, after)
+    and has_left_stripe(before, shot, after)
+    and every i in 0..before.bottles.size {
+      if i != shot.bottle { has_borne_blast(before, eruption, after, i) }
+    }
+}
+
+// It's full, and no bottle with a lower number is.
+pub spec fn is_next_to_erupt(tray: Tray, bottle: Int) -> Bool {
+  0 <= bottle < tray.bottles.size
+    and is_full(tray.bottles[bottle])
+    and every i in 0..bottle { not is_full(tray.bottles[i]) }
+}
+
+pub spec fn is_full(bottle: Bottle) -> Bool { bottle.is_sealed and bottle.fizz == 5 }
+
+// The bottle is empty, and has gone away from its cap as far as it could, just as `shot` reports.
+pub spec fn has_shot_backward(before: Tray, shot: Slide, after: Tray) -> Bool {
+  (was, now) = (before.bottles[shot.bottle], after.bottles[shot.bottle])
+  (shot.direction.dx, shot.direction.dy) == (-was.cap.dx, -was.cap.dy)
+    and now == Bottle { ..was, cell: now.cell, fizz: 0, is_sealed: false }
+    and shot.from == was.cell
+    and shot.squares == gap(was.cell, now.cell, shot.direction)
+    and is_free_run(before, was.cell, now.cell, shot.direction, :jet)
+    and is_blocked(before, now.cell, shot.direction)
+}
+
+// Every square of the shot is sticky, and no other square has become so.
+pub spec fn has_left_stripe(before: Tray, shot: Slide, after: Tray) -> Bool {
+  every cell: Cell {
+    after.syrup.has(cell)
+      == (before.syrup.has(cell) or is_within(shot.from, shot.squares, shot.direction, cell))
+  }
+}
+
+// A bottle that's hit takes a knock and slides on, and takes another if it crashes. One that isn't
+// hit is left just as it was.
+pub spec fn has_borne_blast(before: Tray, eruption: Eruption, after: Tray, bottle: Int) -> Bool {
+  (was, now, direction) = (before.bottles[bottle], after.bottles[bottle], eruption.shot.direction)
+  is_hit = is_next(after.bottles[eruption.shot.bottle].cell, was.cell, direction)
+    or is_hit_by_ram(before, eruption.rams, after, bottle, direction)
+
+  is_among(eruption.rams, bottle) == is_hit
+    and if is_hit {
+      has_slid_on(before, after, bottle, direction)
+        and has_taken(was, now, 1 + Int(has_crashed(before, after, bottle)))
+    } else {
+      now == was
+    }
+}
+
+// A rammed bottle has ended right behind where this one lay, and it wasn't syrup that stopped it.
+pub spec fn is_hit_by_ram(
+  before: Tray,
+  rams: [Slide],
+  after: Tray,
+  bottle: Int,
+  direction: Direction,
+) -> Bool {
+  any i, other in after.bottles {
+    is_among(rams, i)
+      and not is_stuck(before, after, i)
+      and is_next(other.cell, before.bottles[bottle].cell, direction)
+  }
+}
+
+pub spec fn is_among(slides: [Slide], bottle: Int) -> Bool {
+  any slide in slides { slide.bottle == bottle }
+}
+
+pub spec fn has_slid_on(before: Tray, after: Tray, bottle: Int, direction: Direction) -> Bool {
+  (from, to) = (before.bottles[bottle].cell, after.bottles[bottle].cell)
+  is_free_run(before, from, to, direction, :ram)
+    and (is_stuck(before, after, bottle) or is_blocked(before, to, direction))
 }
 
 // One bottle has run until it met something. Unless that was syrup, it took a knock if it had got
@@ -128,6 +221,10 @@ pub spec fn is_clear_run(floor: Floor, from: Cell, to: Cell, direction: Directio
 
 pub spec fn is_next(from: Cell, to: Cell, direction: Direction) -> Bool {
   are_in_line(from, to, direction) and gap(from, to, direction) == 1
+}
+
+pub spec fn is_ahead(from: Cell, to: Cell, direction: Direction) -> Bool {
+  are_in_line(from, to, direction) and gap(from, to, direction) > 0
 }
 
 // Neither end counts.
