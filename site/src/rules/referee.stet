@@ -6,6 +6,15 @@ import ./eruption { Eruption }
 import ./grid { Cell, Direction }
 import ./slide { Force, Slide }
 import ./tray { Floor, Tray }
+import ./turn { Turn }
+
+// A turn is one tilt, and then eruptions until no bottle is full.
+pub spec fn is_lawful_turn(before: Tray, direction: Direction, turn: Turn, after: Tray) -> Bool {
+  turn.direction == direction
+    and is_lawful_tilt(before, turn.tilted, direction)
+    and are_lawful_eruptions(turn.tilted, turn.eruptions, after)
+    and every bottle in after.bottles { not is_full(bottle) }
+}
 
 // A tilt slides every bottle until it meets something, and only collisions add fizz.
 pub spec fn is_lawful_tilt(before: Tray, after: Tray, direction: Direction) -> Bool {
@@ -49,6 +58,15 @@ pub spec fn has_fizz_of_tilt(before: Tray, after: Tray, bottle: Int, direction: 
 
   knocks = Int(has_crashed(before, after, bottle)) + Int(was_run_into)
   has_taken(before.bottles[bottle], after.bottles[bottle], knocks)
+}
+
+// Nothing has anywhere to slide, and nothing is about to erupt.
+pub spec fn is_at_rest(tray: Tray, direction: Direction) -> Bool {
+  are_all_blocked(tray, direction) and every bottle in tray.bottles { not is_full(bottle) }
+}
+
+pub spec fn are_all_blocked(tray: Tray, direction: Direction) -> Bool {
+  every bottle in tray.bottles { is_blocked(tray, bottle.cell, direction) }
 }
 
 // Each eruption is lawful on the tray that the one before it left, and nothing else happens.

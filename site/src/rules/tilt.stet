@@ -2,7 +2,8 @@
 import ./bottle { Bottle, full }
 import ./grid { Direction }
 import ./referee {
-  faces_wall, has_fizz_of_tilt, has_run, is_lawful_tilt, is_next, is_stuck, none_has_overtaken, gap,
+  are_all_blocked, faces_wall, has_fizz_of_tilt, has_run, is_among, is_lawful_tilt, is_next,
+  is_stuck, none_has_overtaken, gap,
 }
 import ./slide { Slide }
 import ./tray { Tray }
@@ -27,10 +28,14 @@ pub fn slide_all(edit tray: Tray, direction: Direction) -> List<Slide> {
   }
 
   // The slides that are reported are the ones that happened.
+  claim every i in 0..tray.bottles.size { is_among(result, i) }
+  claim every slide in result { slide.direction == direction }
   claim every slide in result { is_true_account(old tray, tray, slide) }
 
   // A bottle that stays put gains nothing, unless another one has slid up against it.
   claim every i in 0..tray.bottles.size { is_fair(old tray, tray, i, direction) }
+
+  claim if are_all_blocked(old tray, direction) { tray == old tray }
 
   spec start = tray
   var slides = List<Slide>()
@@ -59,6 +64,8 @@ pub fn slide_all(edit tray: Tray, direction: Direction) -> List<Slide> {
     }
 
     invariant every i in 0..tray.bottles.size { has_fizz_of_tilt(start, tray, i, direction) }
+
+    invariant if are_all_blocked(start, direction) { tray == start }
 
     slides.push(tray.push(bottle, direction, :gravity))
   }

@@ -1,14 +1,21 @@
 // A turn is one tilt and all that follows from it.
 import ./eruption { Eruption, are_all_different, are_emptied, are_same_bottles, settle }
 import ./grid { Direction }
+import ./referee { is_at_rest, is_lawful_turn }
 import ./slide { Slide }
 import ./tilt { slide_all }
 import ./tray { Tray }
 
-pub data Turn { direction: Direction, slides: List<Slide>, eruptions: List<Eruption> }
+pub data Turn {
+  direction: Direction,
+  slides: List<Slide>,
+  tilted: ProofOnly<Tray>,  // The tray once the slides are over, before anything erupts.
+  eruptions: List<Eruption>,
+}
 
 pub fn take_turn(edit tray: Tray, direction: Direction) -> Turn {
   claim terminates
+  claim is_lawful_turn(old tray, direction, result, tray)
   claim tray.floor == old tray.floor and are_same_bottles(old tray.bottles, tray.bottles)
   claim every bottle in tray.bottles { not bottle.is_full() }
   claim are_emptied(old tray.bottles, tray.bottles, result.eruptions)
@@ -17,8 +24,22 @@ pub fn take_turn(edit tray: Tray, direction: Direction) -> Turn {
   // However many turns go by, a bottle that has erupted can't be sealed again.
   claim every i, before in old tray.bottles { before.is_sealed or not tray.bottles[i].is_sealed }
 
+  // Leaning on the rim, a glass or each other does the bottles no harm.
+  claim is_at_rest(old tray, direction) == (tray == old tray)
+
+  // A turn is idle just when it has changed nothing.
+  claim result.is_idle() == (tray == old tray)
+
   slides = slide_all(edit tray, direction)
-  Turn { direction, slides, eruptions: settle(edit tray) }
+  spec tilted = tray
+  prove slides.all(slide => slide.squares == 0) == (tilted == old tray)
+  eruptions = settle(edit tray)
+  prove if eruptions.size > 0 {
+    tray.bottles[eruptions[0].shot.bottle].is_sealed
+      != (old tray).bottles[eruptions[0].shot.bottle].is_sealed
+  }
+
+  Turn { direction, slides, tilted: proof_only(tilted), eruptions }
 }
 
 // Whether every bottle was already resting on that side, so that nothing happened.
