@@ -1,8 +1,9 @@
 // One attempt at a puzzle.
 import ./rules/grid { Direction }
 import ./rules/puzzle { Puzzle }
+import ./rules/referee { is_at_rest, is_lawful_turn }
 import ./rules/tray { Tray }
-import ./rules/turn { Turn, take_turn }
+import ./rules/turn { Turn, solution_spoils_nothing, take_turn, tray_after_tilts }
 
 pub type Outcome = playing | served | spoiled
 
@@ -11,10 +12,20 @@ pub type Game {
   pub readonly tray: Tray,
   pub readonly tilts: List<Direction>,
 }
+  // The tray is just what the counted tilts have made of the puzzle's own.
+  claim tray_after_tilts(@puzzle.start, @tilts) == some(@tray)
+  claim every method { @puzzle == old @puzzle }
 
-pub fn Game.new(puzzle: Puzzle) -> Game { Game { puzzle, tray: puzzle.start, tilts: [] } }
+pub fn Game.new(puzzle: Puzzle) -> Game {
+  claim result.puzzle == puzzle and result.tilts.is_empty()
+
+  Game { puzzle, tray: puzzle.start, tilts: [] }
+}
 
 pub fn Game.outcome(self) -> Outcome {
+  claim (result == :served) == @tray.is_served()
+  claim (result == :spoiled) == @tray.is_spoiled()
+
   if @tray.is_served() { :served } else if @tray.is_spoiled() { :spoiled } else { :playing }
 }
 
@@ -22,7 +33,10 @@ pub fn Game.outcome(self) -> Outcome {
 pub fn Game.tilt(edit self, direction: Direction) -> Turn? {
   // A tilt that does nothing isn't counted, and nothing can disturb a finished tray.
   claim if result is none { self == old self } else { @tilts == old @tilts + [direction] }
-  claim if (old self).outcome() != :playing { result is none }
+
+  // Every other tilt is accepted, and what it does to the tray is lawful.
+  claim (result is none) == ((old self).outcome() != :playing or is_at_rest(old @tray, direction))
+  claim if result is some(turn) { is_lawful_turn(old @tray, direction, turn, @tray) }
 
   if @outcome() != :playing { return none }
   var tray = @tray
@@ -31,4 +45,24 @@ pub fn Game.tilt(edit self, direction: Direction) -> Turn? {
   @tray = tray
   @tilts.push(direction)
   turn
+}
+
+// A player who follows any puzzle's solution serves it, and in no more than par, even though a game
+// ignores an idle tilt and stops as soon as it's over.
+pub fn follow_solution(puzzle: Puzzle) -> Game {
+  claim result.puzzle == puzzle and result.outcome() == :served
+  claim result.tilts.size <= puzzle.solution.size
+
+  var game = Game(puzzle)
+  for done, direction in puzzle.solution {
+    invariant game.tilts.size <= done
+    invariant game.outcome() == :served
+      or tray_after_tilts(puzzle.start, puzzle.solution[..done]) == some(game.tray)
+
+    proof solution_spoils_nothing(puzzle.start, puzzle.solution, done)
+    proof solution_spoils_nothing(puzzle.start, puzzle.solution, done + 1)
+    _ = game.tilt(direction)
+  }
+
+  game
 }

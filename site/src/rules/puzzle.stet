@@ -9,6 +9,7 @@ pub type Puzzle { pub readonly start: Tray, pub readonly solution: List<Directio
 // Returns none unless the solution works when it's played out.
 pub fn Puzzle.of(start: Tray, solution: [Direction]) -> Puzzle? {
   claim (result is not none) == solves(start, solution)
+  claim if result is some(puzzle) { puzzle.start == start and puzzle.solution == solution }
 
   if not solves(start, solution) { return none }
   Puzzle { start, solution }

@@ -49,9 +49,44 @@ pub fn Turn.is_idle(self) -> Bool {
 
 // The tray as it stands after a series of tilts.
 pub fn replay(take tray: Tray, tilts: [Direction]) -> Tray {
-  for direction in tilts { _ = take_turn(edit tray, direction) }
+  claim tray_after_tilts(old tray, tilts) == some(result)
+
+  spec start = tray
+  for done, direction in tilts {
+    invariant tray_after_tilts(start, tilts[..done]) == some(tray)
+
+    _ = take_turn(edit tray, direction)
+  }
+
+  tray
+}
+
+// The same for claims, in which it's none if a turn would never return.
+pub spec fn tray_after_tilts(start: Tray, tilts: [Direction]) -> Tray? {
+  last = tilts.last() else return start
+  turned(try tray_after_tilts(start, tilts[..tilts.size - 1]), last)
+}
+
+// The result is optional only so that a proof can tell whether the turn returned.
+fn turned(take tray: Tray, direction: Direction) -> Tray? {
+  _ = take_turn(edit tray, direction)
   tray
 }
 
 // Whether these tilts end with every ordered bottle sealed and on its coaster.
-pub fn solves(start: Tray, tilts: [Direction]) -> Bool { replay(start, tilts).is_served() }
+pub fn solves(start: Tray, tilts: [Direction]) -> Bool {
+  claim result == (tray_after_tilts(start, tilts) is some(end) and end.is_served())
+
+  replay(start, tilts).is_served()
+}
+
+// A solution never passes through a lost tray, since a lost tray stays lost.
+pub proof fn solution_spoils_nothing(start: Tray, tilts: [Direction], done: Int) {
+  require 0 <= done <= tilts.size
+  require tray_after_tilts(start, tilts) is some(end) and not end.is_spoiled()
+  claim tray_after_tilts(start, tilts[..done]) is some(tray) and not tray.is_spoiled()
+
+  if done < tilts.size {
+    solution_spoils_nothing(start, tilts[..tilts.size - 1], done)
+  }
+}
