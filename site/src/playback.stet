@@ -2,7 +2,7 @@
 // and this only says when each thing is seen to happen. Times are in seconds from the tilt.
 import ./rules/bottle { Bottle }
 import ./rules/grid { Cell, Direction }
-import ./rules/queue { Tag, tags_after }
+import ./rules/queue { Tag, are_true_tags, tags_after }
 import ./rules/slide { Slide }
 import ./rules/tray { Tray }
 import ./rules/turn { Turn }
@@ -30,6 +30,13 @@ pub data Playback {
 }
 
 pub fn Playback.of(before: Tray, turn: Turn) -> Playback {
+  // Each eruption is shown in its turn, with tags that are true.
+  claim result.blasts.size == turn.eruptions.size and every k, blast in result.blasts {
+    blast.shot.slide == turn.eruptions[k].shot
+      and blast.queue == tags_after(turn.eruptions, k)
+      and are_true_tags(blast.queue, turn.eruptions)
+  }
+
   var moves = turn.slides.filter(slide => slide.squares > 0).map(slide => timed(slide, lean_time))
   level_at = moves.map(move => move.end).max() else 0.0
   var blasts = List<Blast>(), time = level_at

@@ -86,6 +86,9 @@ pub spec fn is_lawful_eruption(before: Tray, eruption: Eruption, after: Tray) ->
     and after.bottles.size == before.bottles.size
     and is_next_to_erupt(before, shot.bottle)
     and has_shot_backward(before, shot, after)
+    and every i, bottle in before.bottles {
+      eruption.waiting.has(i) == (is_full(bottle) and i != shot.bottle)
+    }
     and has_left_stripe(before, shot, after)
     and every i in 0..before.bottles.size {
       if i != shot.bottle { has_borne_blast(before, eruption, after, i) }
