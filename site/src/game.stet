@@ -31,6 +31,9 @@ pub fn Game.outcome(self) -> Outcome {
 
 // Returns none if the game is over or nothing would move.
 pub fn Game.tilt(edit self, direction: Direction) -> Turn? {
+  claim terminates
+  claim never panics
+
   // A tilt that does nothing isn't counted, and nothing can disturb a finished tray.
   claim if result is none { self == old self } else { @tilts == old @tilts + [direction] }
 

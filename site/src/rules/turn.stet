@@ -15,6 +15,7 @@ pub data Turn {
 
 pub fn take_turn(edit tray: Tray, direction: Direction) -> Turn {
   claim terminates
+  claim never panics
   claim is_lawful_turn(old tray, direction, result, tray)
   claim tray.floor == old tray.floor and are_same_bottles(old tray.bottles, tray.bottles)
   claim every bottle in tray.bottles { not bottle.is_full() }
