@@ -2,13 +2,25 @@
 import ./game { Game }
 import ./rules/grid { Direction }
 import ./rules/search { solve }
-import ./rules/turn { replay }
+import ./rules/turn { is_solution, replay, tray_after_tilts }
 
 pub type Advice = tilt(direction: Direction, remaining: Int) | go_back(tilts: Int)
 
 // The first tilt of a shortest way from here, or else the fewest tilts to undo for there to be one.
 // It's none once the tray has been served.
 pub fn advise(game: Game) -> Advice? {
+  // A tilt that's advised really begins a way to serve the tray, of the length that's promised.
+  claim if result is some(:tilt(direction, remaining)) {
+    any tilts: List<Direction> {
+      is_solution(game.tray, tilts) and tilts.first() == some(direction) and tilts.size == remaining
+    }
+  }
+
+  // Undoing as many tilts as are advised leads to a tray that can be served.
+  claim if result is some(:go_back(back)) {
+    0 <= back <= game.tilts.size and can_be_served_after(game, game.tilts.size - back)
+  }
+
   if solve(game.tray) is some(tilts) { return :tilt(try tilts.first(), tilts.size) }
   made = game.tilts.size
   for back in 1..made {
@@ -19,4 +31,9 @@ pub fn advise(game: Game) -> Advice? {
 
   // Every puzzle can be solved from its start.
   :go_back(made)
+}
+
+spec fn can_be_served_after(game: Game, made: Int) -> Bool {
+  tray_after_tilts(game.puzzle.start, game.tilts[..made]) is some(tray)
+    and any tilts: List<Direction> { is_solution(tray, tilts) }
 }

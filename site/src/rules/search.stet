@@ -1,21 +1,29 @@
 // A breadth-first search of all that tilting can do to a tray.
 import ./grid { Direction }
 import ./tray { Tray }
-import ./turn { replay }
+import ./turn { is_solution, replay, tray_after_tilts }
 
 // A tray, and the shortest series of tilts that leads to it.
 pub data Route { tray: Tray, tilts: List<Direction> }
 
 // Hands out each tray that can be reached without spoiling the order, nearest first.
-pub type Search { queue: Deque<Route>, seen: Set<Text> }
+pub type Search { start: ProofOnly<Tray>, queue: Deque<Route>, seen: Set<Text> }
+  claim every route in @queue { is_true_route(@start, route) }
+
+spec fn is_true_route(start: Tray, route: Route) -> Bool {
+  tray_after_tilts(start, route.tilts) == some(route.tray)
+}
 
 pub fn Search.new(start: Tray) -> Search {
   var queue = Deque<Route>()
   if not start.is_spoiled() { queue.push_back(Route { tray: start, tilts: [] }) }
-  Search { queue, seen: Set.of([fingerprint(start)]) }
+  Search { start: proof_only(start), queue, seen: Set.of([fingerprint(start)]) }
 }
 
 pub fn Search.next(edit self) -> Route? {
+  claim @start == old @start
+  claim if result is some(route) { is_true_route(@start, route) }
+
   route = try @queue.pop_front()
   for direction in Direction.all {
     tray = replay(route.tray, [direction])
@@ -28,6 +36,9 @@ pub fn Search.next(edit self) -> Route? {
 
 // The fewest tilts that serve the order, or none if it can't be served.
 pub fn solve(start: Tray) -> List<Direction>? {
+  // That they're the fewest, and that none means there's no way, is only tested.
+  claim if result is some(tilts) { is_solution(start, tilts) }
+
   var search = Search(start)
   while search.next() is some(route) {
     if route.tray.is_served() { return route.tilts }

@@ -76,9 +76,13 @@ fn turned(take tray: Tray, direction: Direction) -> Tray? {
 
 // Whether these tilts end with every ordered bottle sealed and on its coaster.
 pub fn solves(start: Tray, tilts: [Direction]) -> Bool {
-  claim result == (tray_after_tilts(start, tilts) is some(end) and end.is_served())
+  claim result == is_solution(start, tilts)
 
   replay(start, tilts).is_served()
+}
+
+pub spec fn is_solution(start: Tray, tilts: [Direction]) -> Bool {
+  tray_after_tilts(start, tilts) is some(end) and end.is_served()
 }
 
 // A solution never passes through a lost tray, since a lost tray stays lost.
