@@ -1,3 +1,4 @@
+import ./rules/helpers { fewest_tilts }
 import ./rules/search { Search, solve }
 import ./rules/turn { replay }
 
@@ -13,6 +14,13 @@ test "every tray's solution leaves each ordered bottle sealed on its coaster" {
 test "par is the fewest tilts that serve each tray" {
   for listed in orders {
     expect solve(listed.puzzle.start)?.size == listed.puzzle.par()
+  }
+}
+
+test "trying every series of tilts doesn't beat par either" {
+  set_time_limit(120s)
+  for listed in orders {
+    expect fewest_tilts(listed.puzzle.start, listed.puzzle.par()) == listed.puzzle.par()
   }
 }
 

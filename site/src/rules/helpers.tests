@@ -3,6 +3,7 @@ import ./bottle { Bottle }
 import ./diagram
 import ./grid { Cell, Direction }
 import ./tray { Floor, Tray }
+import ./turn { replay }
 
 // A diagram on one line, with a slash between its rows.
 pub fn tray_of(rows: Str) -> Tray {
@@ -43,4 +44,21 @@ pub fn crowded_tray(seed: u32) -> Tray {
 
   floor = Floor { columns: 5, rows: 4, glasses: cells[8..8 + dice.below(4)] }
   Tray.of(floor, bottles, syrup: cells[12..12 + dice.below(3)]) else panic("no room")
+}
+
+// The fewest tilts that serve a tray, if `most` are enough. It tries every series of tilts, and
+// shares nothing with the real search, which has to judge when it has seen a tray before.
+pub fn fewest_tilts(start: Tray, most: Int) -> Int? {
+  var trays: List<Tray> = [start]
+  for tilts in 0..=most {
+    if trays.any(tray => tray.is_served()) { return tilts }
+    if tilts == most { break }
+    trays = trays.flat_map(tray => {
+      Direction.all
+        .map(way => replay(tray, [way]))
+        .filter(next => next != tray and not next.is_spoiled())
+    })
+  }
+
+  none
 }

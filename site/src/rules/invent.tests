@@ -1,9 +1,11 @@
+import ./helpers { fewest_tilts }
 import ./search { solve }
 
 test "an invented puzzle has a true par, and can't be served without an eruption" (seed: Int) {
   set_time_limit(120s)
   puzzle = invent(seed)
   expect 4 <= puzzle.par() <= 6 and solve(puzzle.start)?.size == puzzle.par()
+  expect fewest_tilts(puzzle.start, 6) == puzzle.par()
   var search = Search(puzzle.start)
   while search.next() is some(route) {
     if route.tray.is_served() {

@@ -14,6 +14,14 @@ test "there's no way if the last knock would open the bottle" {
   expect solve(tray_of("1<4 . (1)")) is none
 }
 
+test "trays that differ in one thing are never taken for the same" {
+  trays = [
+    "1>0 . / . .", ". 1>0 / . .", ". . / 1>0 .", "1>1 . / . .", "1>- . / . .", "1>0 ~~~ / . .",
+    "1>0 . / ~~~ .", "1>0 . / . ~~~",
+  ]
+  expect Set.of(trays.map(rows => fingerprint(tray_of(rows)))).size == trays.size
+}
+
 // Tries every series of tilts, with no record of where it has been.
 fn can_serve_within(tray: Tray, tilts: Int) -> Bool {
   if tray.is_served() { return true }
