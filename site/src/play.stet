@@ -17,6 +17,13 @@ pub var game = Game(menu.orders[0].puzzle)
 pub var history = undo.History<Game>.new()
 pub var notice: Text = words.how_to_tilt
 
+// A score is filed under the order's title, so the game has to be that order's.
+tested claim @game.puzzle == @order.puzzle
+
+// However a turn is cut short or undone, the screen is on its way to the game's own tray.
+tested claim show.playback.bottles_at(show.playback.duration) == @game.tray.bottles
+tested claim show.playback.syrup_at(show.playback.duration) == @game.tray.syrup
+
 // The end isn't announced until it has been seen to happen.
 pub live outcome = if show.is_settled { @game.outcome() } else { :playing }
 
