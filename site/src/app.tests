@@ -8,6 +8,7 @@ test "the buttons tilt the tray, and a tilt that moves nothing isn't counted" {
   tab.click("Tilt down")
   expect status(tab) == "Nothing can slide down, so that tilt wasn't counted."
   expect figure(tab, "tilts") == "0" and lines(tab) == ["Cherry", "fizz 0/5"]
+  expect tab.is_disabled("Undo")
   tab.click("Tilt left")
   watch(tab)
   expect status(tab) == "Tilted left, with 1 collision."
@@ -37,7 +38,7 @@ test "shaking the order loses it, and the last tilt can be taken back" {
   tilt(tab, "up down up down up")
   expect status(tab) == "The cherry erupted, and the order has to arrive sealed."
   tab.press("left")
-  expect figure(tab, "tilts") == "5"
+  expect figure(tab, "tilts") == "5" and figure(tab, "best") == "–"
   tab.click("Take it back")
   expect figure(tab, "tilts") == "4" and lines(tab) == ["Cherry", "fizz 4/5"]
 }

@@ -54,7 +54,7 @@ pub fn Game.tilt(edit self, direction: Direction) -> Turn? {
 // ignores an idle tilt and stops as soon as it's over.
 pub fn follow_solution(puzzle: Puzzle) -> Game {
   claim result.puzzle == puzzle and result.outcome() == :served
-  claim result.tilts.size <= puzzle.solution.size
+  claim result.tilts.size <= puzzle.par() and puzzle.stars(result.tilts.size) == 3
 
   var game = Game(puzzle)
   for done, direction in puzzle.solution {

@@ -10,6 +10,14 @@ fn follow_hints(tab: BrowserTab) {
   }
 }
 
+test "each day has its own special, and each number its own surprise" {
+  today = time.date(Clock.now())
+  tomorrow = today.plus_days(1) else panic("there's no tomorrow")
+  (first, second) = (of_the_day(today), of_the_day(tomorrow))
+  expect first.title != second.title and first.puzzle != second.puzzle
+  expect surprise(1).title != surprise(2).title and surprise(1).puzzle != surprise(2).puzzle
+}
+
 test "today's special can be served at par, and keeps its tray and its score" with test_tabs {
   set_time_limit(120s)
   tab = open_game()

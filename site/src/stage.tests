@@ -11,6 +11,10 @@ fn is_amber(color: TestColor) -> Bool { color.r > 190 and 120 < color.g < 170 an
 
 fn is_dark(color: TestColor) -> Bool { color.r < 120 and color.g < 100 }
 
+fn is_gold(color: TestColor) -> Bool { color.r > 245 and 195 < color.g < 225 and color.b < 110 }
+
+fn is_coral(color: TestColor) -> Bool { color.r > 245 and 90 < color.g < 125 and color.b < 100 }
+
 // The lamps beside an upright bottle, from the bottom up.
 fn lamps(tab: BrowserTab, columns: Int, column: F64, row: F64) -> List<Bool> {
   List.filled_by(5, i => color_at(tab, columns, column + 0.87, row + 0.78 - 0.14 * F64(i)).r > 240)
@@ -57,15 +61,35 @@ test "bottles that fill together are tagged while they wait, and go in that orde
   expect is_bare(color_at(tab, 6, 3.77, 1.5))
 }
 
-// Where there's ink in the digit of the tag above F2. Fonts differ, so this can only be compared
-// with another reading.
-fn digit_on_tag(tab: BrowserTab) -> List<Bool> {
+// The colors in a small patch of a tray with six columns, from its top left corner.
+fn patch(tab: BrowserTab, left: F64, top: F64) -> List<TestColor> {
   square = tab.bounding_box(css(".tray")).width / 6.68
   List.filled_by(24, i => {
-    (x, y) = (5.33 + 0.03 * F64(i % 4), 0.93 + 0.025 * F64(i / 4))
-    is_dark(tab.color_at(css(".tray canvas"), (x + 0.34) * square, (y + 0.34) * square))
+    (x, y) = (left + 0.03 * F64(i % 4), top + 0.025 * F64(i / 4))
+    tab.color_at(css(".tray canvas"), (x + 0.34) * square, (y + 0.34) * square)
   })
 }
+
+test "a preview marks just the bottles that would gain, and points a full one away from its cap" {
+  set_time_limit(120s)
+  tab = open_game()
+  choose(tab, "The Long Way Round")
+  tilt(tab, "left")
+
+  // Bottle 3 has four levels, and is resting on a glass at D2.
+  tab.hover("Tilt left")
+  wait(400ms)
+  expect tab.count(css(".aimed")) == 1 and not patch(tab, 3.62, 1.14).any(is_gold)
+
+  // It would hit the rim at F2, with its cap to the right.
+  tab.hover("Tilt right")
+  wait(400ms)
+  expect patch(tab, 5.62, 1.14).any(is_gold) and is_coral(color_at(tab, 6, 4.88, 1.42))
+}
+
+// Where there's ink in the digit of the tag above F2. Fonts differ, so this can only be compared
+// with another reading.
+fn digit_on_tag(tab: BrowserTab) -> List<Bool> { patch(tab, 5.33, 0.93).map(is_dark) }
 
 test "a bottle that erupts third is painted with the same tag from the preview on" {
   set_time_limit(120s)

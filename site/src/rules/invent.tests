@@ -6,6 +6,10 @@ test "an invented puzzle has a true par, and can't be served without an eruption
   puzzle = invent(seed)
   expect 4 <= puzzle.par() <= 6 and solve(puzzle.start)?.size == puzzle.par()
   expect fewest_tilts(puzzle.start, 6) == puzzle.par()
+  for bottle in puzzle.start.bottles {
+    expect not puzzle.start.bottles.any(other => other.coaster == some(bottle.cell))
+  }
+
   var search = Search(puzzle.start)
   while search.next() is some(route) {
     if route.tray.is_served() {
