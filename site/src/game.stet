@@ -58,12 +58,11 @@ pub fn follow_solution(puzzle: Puzzle) -> Game {
 
   var game = Game(puzzle)
   for done, direction in puzzle.solution {
-    invariant game.tilts.size <= done
     invariant game.outcome() == :served
       or tray_after_tilts(puzzle.start, puzzle.solution[..done]) == some(game.tray)
 
+    // So the game can only have stopped early by being served.
     proof solution_spoils_nothing(puzzle.start, puzzle.solution, done)
-    proof solution_spoils_nothing(puzzle.start, puzzle.solution, done + 1)
     _ = game.tilt(direction)
   }
 

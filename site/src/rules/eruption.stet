@@ -2,7 +2,7 @@
 import ./bottle { Bottle }
 import ./grid { opposite }
 import ./referee {
-  are_lawful_eruptions, is_ahead, has_crashed, has_slid_on, has_taken, is_among, is_hit_by_ram,
+  are_lawful_eruptions, has_crashed, has_slid_on, has_taken, is_ahead, is_among, is_hit_by_ram,
   is_lawful_eruption, is_next,
 }
 import ./slide { Slide }
@@ -31,8 +31,10 @@ pub fn settle(edit tray: Tray) -> List<Eruption> {
   var eruptions = List<Eruption>()
   loop {
     decreases tray.bottles.count(bottle => bottle.is_sealed)
-    invariant are_lawful_eruptions(start, eruptions, tray)
     invariant are_emptied(start.bottles, tray.bottles, eruptions)
+
+    // The tray is always as the latest eruption left it, which links each one to the next.
+    invariant are_lawful_eruptions(start, eruptions, tray)
 
     eruption = erupt_next(edit tray) else return eruptions
     eruptions.push(eruption)
@@ -79,8 +81,9 @@ fn pass_on(edit tray: Tray, shot: Slide) -> List<Slide> {
   claim terminates
   claim tray.floor == old tray.floor and are_same_bottles(old tray.bottles, tray.bottles)
   claim every i, before in old tray.bottles { tray.bottles[i].is_sealed == before.is_sealed }
-
   claim tray.syrup == old tray.syrup
+
+  // Just the bottles that the blow reaches are rammed, and only their collisions add fizz.
   claim every i in 0..tray.bottles.size {
     is_accounted_for(old tray, shot, result, tray, i)
       and is_among(result, i) == is_reached(old tray, shot, result, tray, i)

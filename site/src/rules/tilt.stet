@@ -2,8 +2,8 @@
 import ./bottle { Bottle, full }
 import ./grid { Direction }
 import ./referee {
-  are_all_blocked, faces_wall, has_fizz_of_tilt, has_run, is_among, is_lawful_tilt, is_next,
-  is_stuck, none_has_overtaken, gap,
+  are_all_blocked, faces_wall, gap, has_fizz_of_tilt, has_run, is_among, is_lawful_tilt, is_next,
+  is_stuck, none_has_overtaken,
 }
 import ./slide { Slide }
 import ./tray { Tray }
@@ -35,6 +35,7 @@ pub fn slide_all(edit tray: Tray, direction: Direction) -> List<Slide> {
   // A bottle that stays put gains nothing, unless another one has slid up against it.
   claim every i in 0..tray.bottles.size { is_fair(old tray, tray, i, direction) }
 
+  // Nothing changes if no bottle has room to move.
   claim if are_all_blocked(old tray, direction) { tray == old tray }
 
   spec start = tray
@@ -64,7 +65,6 @@ pub fn slide_all(edit tray: Tray, direction: Direction) -> List<Slide> {
     }
 
     invariant every i in 0..tray.bottles.size { has_fizz_of_tilt(start, tray, i, direction) }
-
     invariant if are_all_blocked(start, direction) { tray == start }
 
     slides.push(tray.push(bottle, direction, :gravity))

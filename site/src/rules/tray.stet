@@ -124,7 +124,6 @@ pub fn Tray.course(self, bottle: Int, direction: Direction, force: Force) -> Sli
   var squares = 0
   loop {
     decreases @floor.room(from, direction) - squares
-    invariant is_free_run(self, from, from.moved(direction, squares: squares), direction, force)
 
     next = from.moved(direction, squares: squares + 1)
     if @obstacle(next) is some(stop) {

@@ -35,6 +35,8 @@ pub fn take_turn(edit tray: Tray, direction: Direction) -> Turn {
   spec tilted = tray
   prove slides.all(slide => slide.squares == 0) == (tilted == old tray)
   eruptions = settle(edit tray)
+
+  // A turn with an eruption in it has changed something, since a cap has come off.
   prove if eruptions.size > 0 {
     tray.bottles[eruptions[0].shot.bottle].is_sealed
       != (old tray).bottles[eruptions[0].shot.bottle].is_sealed
