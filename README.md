@@ -26,8 +26,9 @@ The brief left the details open, and these are the ones that were chosen.
   and is then run into gains two. Resting against something adds nothing.
 - Five is full. Once the slides are over, full bottles erupt one at a time, and the next is always
   the full one with the lowest number. A bottle that a ram fills can go ahead of one that's waiting.
-- In the preview and as it happens, each full bottle is tagged with the place at which it will really
-  erupt in that turn. So "1st" and "3rd" with no "2nd" mean that a ram is about to fill another.
+- In the preview and as it happens, each full bottle is tagged with the place at which it will
+  really erupt in that turn. So "1st" and "3rd" with no "2nd" mean that a ram is about to fill
+  another.
 - An erupting bottle shoots away from its cap. A bottle that it hits, even from touching, takes a
   knock and slides on, and may ram another. The empty bottle stays on the tray and still slides.
 - An eruption leaves syrup on each square from its first to its last. A bottle that slides or is
@@ -38,39 +39,64 @@ The brief left the details open, and these are the ones that were chosen.
 
 ## What's proved
 
-These hold for every tray and every tilt, in calls that return. Nothing proves that there's no panic.
+These hold for every tray and every tilt. The rules of a turn are written a second time in
+rules/referee.stet, which judges by where things lay before and after, and calls none of the code
+that moves or knocks a bottle. Every turn that a game plays is proved to satisfy it.
 
 - No bottle is ever off the tray, in a glass, or on another bottle.
-- A slide passes through nothing, and what it says stopped it is really there. Only an erupting
-  bottle crosses syrup.
-- In a tilt's slides, a bottle that stays put gains no fizz unless another has moved up against it.
-  Each slide adds exactly one level to the bottles that it knocks, up to full. That claim shares the
-  code's definition of a knock, which is only tested.
-- Only a full bottle erupts, always the lowest-numbered one, and away from its cap. None erupts
-  twice in a turn, no turn reseals one, and a turn always ends, with no bottle left full.
-- A tray counts as served exactly when every ordered bottle is sealed and on its coaster.
-- A puzzle can't exist without a solution that serves it. That's because the solution is played out
-  and checked each time a puzzle is made: at build time for the menu, and in the page for the rest.
-- A finished tray can't be tilted, and recording a score never loses or worsens one.
+- In a tilt, every bottle slides until it meets something, and passes through nothing. Only an
+  erupting bottle crosses syrup.
+- A bottle gains fizz only from a collision, and exactly one level from each, up to full. That
+  covers the slides, the eruptions and whole chains of rams. A tilt toward a side on which
+  everything is resting changes nothing, unless a bottle was full to begin with.
+- Only a full bottle erupts, always the lowest-numbered one at that moment, and away from its cap.
+  The eruptions that a turn reports are those, in that order. Each leaves syrup on its stripe, and
+  nowhere else.
+- No bottle erupts twice or is ever resealed. A turn always ends, without a panic, and with no
+  bottle left full.
+- The tags that are worked out for a preview, and for the start of each eruption, are on just the
+  full bottles, and each has the place at which its bottle really erupts. When they're shown and how
+  they're painted is only tested.
+- A tray counts as served exactly when every ordered bottle is sealed and on its coaster, and as
+  lost exactly when one of them is open.
+- A game refuses a tilt only if it's over or nothing would happen, and then nothing changes. Its
+  tray is always what its counted tilts have made of the puzzle's.
+- A player who follows a puzzle's solution serves it, within par and for three stars. That there is
+  a solution is checked each time a puzzle is made, by playing it out: at build time for the menu,
+  and in the page for the rest. What's proved is that no puzzle gets past that check.
+- A hinted tilt begins a way to serve the tray in the number of tilts that's promised, and undoing
+  as far as a hint says leads to a tray that can be served. That a hint finds a way whenever there
+  is one, and the shortest, is only tested.
+- Recording a score never loses or worsens one. When it's recorded, and saving it, are only tested.
+
+Outside a turn, the proofs are about calls that return, and don't rule out a panic. They stop short
+of the page: nothing is proved about which game a key or a button acts on, or about what's drawn.
+`stet prove` lists it as assumed that the turns which a claim replays return. The game or the search
+has played those same turns itself.
 
 ## What's only tested
 
-- Whole turns agree with a separate, plain model in which the bottles move together. That's what
-  covers the order of the slides, chains of rams, and where the stripe goes.
-- Par is the fewest tilts possible, and every tray but the first needs an eruption. All 24 on the
-  menu are searched in full, and so is a sample of the made-up ones. That making one up comes to an
-  end is only seen in that sample.
+- Whole turns also agree with a separate, plain model in which the bottles move together. That
+  checks the referee's reading of the rules as well as the code's.
+- Par is the fewest tilts possible, by the real search and by trying every series of tilts. Every
+  tray has an order, and every one but the first needs an eruption. All 24 on the menu are searched
+  in full, and so is a sample of the made-up ones. That making one up comes to an end, with a
+  solution that passes the check, is only seen in that sample.
 - Following the hints serves a tray, and they find the nearest way back from a dead end.
-- The animation starts and ends as the rules say, and the queue that it shows is the real one.
-- The page: keys, buttons, drags, touches, undo, the ticket's figures, saved scores, the fit on a
-  phone, and sample pixels of the canvas. When each sound is due is tested, but nobody has listened
-  to them.
+- The animation starts and ends as the rules say, it agrees with the preview, and each tag is up
+  while its bottle waits. After every event in the page tests, the screen is bound for the game's
+  own tray.
+- The page: keys, buttons, drags, touches, undo, the ticket's figures, stars, saved scores, the fit
+  on a phone, and sample pixels of the canvas. No test can read the canvas's lettering, so one only
+  checks that a bottle's tag looks the same from the preview to its eruption, and unlike the tag of
+  another place. When each sound is due is tested, but nobody has listened to them.
 
 ## The code
 
 In site/src, rules/ has the rules, the search and the inventor, with no vars or views. menu.stet has
 the trays, as diagrams. play.stet holds the game, which changes at once, and show.stet lets the
-screen catch up by way of playback.stet. paint/ draws the canvas, and app.stet puts the page together.
+screen catch up by way of playback.stet. paint/ draws the canvas, and app.stet puts the page
+together.
 
 Of Stet's own parts, it uses the look, icons, dialog, shortcuts, extra/undo and extra/gestures. It
 leaves toasts, because a message has to stay under the tray until the next tilt, and tooltips,
