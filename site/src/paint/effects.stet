@@ -78,11 +78,15 @@ pub fn paint_queue_tag(pen: Pen, at: Point, cap: Direction, turn: Int) {
   ring(pen, at.x, at.y, 52.0, "#ff6b4a", 5.0)
   paint_arrow(pen, at.moved(opposite(cap), 68.0), opposite(cap), 13.0, "#ff6b4a")
 
-  // The tag goes beside the bottle, where it hides neither the cap nor the gauge.
-  tag = at.moved(if cap.dx == 0 { :left } else { :up }, 51.0)
+  tag = tag_center(at, cap)
   slab(pen, tag.x - 28.0, tag.y - 15.0, 56.0, 30.0, 15.0, ink)
   outline(pen, "#ff6b4a", 3.0)
   write(pen, ordinal(turn), tag.x, tag.y, 20.0, cream)
+}
+
+// The tag goes beside the bottle, where it hides neither the cap nor the gauge.
+pub fn tag_center(at: Point, cap: Direction) -> Point {
+  at.moved(if cap.dx == 0 { :left } else { :up }, 51.0)
 }
 
 fn paint_arrow(pen: Pen, at: Point, direction: Direction, size: F64, color: Str) {
