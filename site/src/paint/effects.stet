@@ -10,6 +10,9 @@ import ./pen {
 
 const gold = "#ffd54a"
 
+const tag_width = 56
+const tag_height = 30
+
 // How much of its life an effect has had, from 0 to 1, or none if it isn't showing.
 fn age(time: F64, start: F64, life: F64) -> F64? {
   if start <= time < start + life { (time - start) / life } else { none }
@@ -79,14 +82,23 @@ pub fn paint_queue_tag(pen: Pen, at: Point, cap: Direction, turn: Int) {
   paint_arrow(pen, at.moved(opposite(cap), 68.0), opposite(cap), 13.0, "#ff6b4a")
 
   tag = tag_center(at, cap)
-  slab(pen, tag.x - 28.0, tag.y - 15.0, 56.0, 30.0, 15.0, ink)
+  (width, height) = (F64(tag_width), F64(tag_height))
+  slab(pen, tag.x - width / 2.0, tag.y - height / 2.0, width, height, height / 2.0, ink)
   outline(pen, "#ff6b4a", 3.0)
   write(pen, ordinal(turn), tag.x, tag.y, 20.0, cream)
 }
 
-// The tag goes beside the bottle, where it hides neither the cap nor the gauge.
 pub fn tag_center(at: Point, cap: Direction) -> Point {
-  at.moved(if cap.dx == 0 { :left } else { :up }, 51.0)
+  (right, down) = tag_offset(cap)
+  Point { x: at.x + F64(right), y: at.y + F64(down) }
+}
+
+// The tag goes beside the bottle, where it hides neither the cap nor the gauge.
+fn tag_offset(cap: Direction) -> (Int, Int) {
+  // It's all on the bottle's own square, so it can't be taken for a neighbor's, or cover one's.
+  claim 2 * result.0.abs() + tag_width <= 100 and 2 * result.1.abs() + tag_height <= 100
+
+  if cap.dx == 0 { (-51, 0) } else { (0, -51) }
 }
 
 fn paint_arrow(pen: Pen, at: Point, direction: Direction, size: F64, color: Str) {
