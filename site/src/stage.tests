@@ -54,11 +54,11 @@ test "bottles that fill together are tagged while they wait, and go in that orde
   tab.press("right")
   wait(600ms)
 
-  // Bottle 3 has stopped at E2 and bottle 4 at F1, and a tag lies to the left of each.
-  expect is_dark(color_at(tab, 6, 3.77, 1.5)) and is_dark(color_at(tab, 6, 4.77, 0.5))
+  // Bottle 3 has stopped at E2 and bottle 4 at F1, and a tag lies across the neck of each.
+  expect is_dark(color_at(tab, 6, 4.08, 1.32)) and is_dark(color_at(tab, 6, 5.08, 0.32))
   wait(4s)
   expect status(tab) == "Tilted right. Bottle 3 erupted, then 4 erupted."
-  expect is_bare(color_at(tab, 6, 3.77, 1.5))
+  expect is_bare(color_at(tab, 6, 4.08, 1.32))
 }
 
 // The colors in a small patch of a tray with six columns, from its top left corner.
@@ -79,17 +79,17 @@ test "a preview marks just the bottles that would gain, and points a full one aw
   // Bottle 3 has four levels, and is resting on a glass at D2.
   tab.hover("Tilt left")
   wait(400ms)
-  expect tab.count(css(".aimed")) == 1 and not patch(tab, 3.62, 1.14).any(is_gold)
+  expect tab.count(css(".aimed")) == 1 and not patch(tab, 3.66, 1.14).any(is_gold)
 
   // It would hit the rim at F2, with its cap to the right.
   tab.hover("Tilt right")
   wait(400ms)
-  expect patch(tab, 5.62, 1.14).any(is_gold) and is_coral(color_at(tab, 6, 4.88, 1.42))
+  expect patch(tab, 5.66, 1.14).any(is_gold) and is_coral(color_at(tab, 6, 4.88, 1.42))
 }
 
-// Where there's ink in the digit of the tag above F2. Fonts differ, so this can only be compared
+// Where there's ink in the digit of the tag on F2. Fonts differ, so this can only be compared
 // with another reading.
-fn digit_on_tag(tab: BrowserTab) -> List<Bool> { patch(tab, 5.33, 0.93).map(is_dark) }
+fn digit_on_tag(tab: BrowserTab) -> List<Bool> { patch(tab, 5.13, 1.11).map(is_dark) }
 
 test "a bottle that erupts third is painted with the same tag from the preview on" {
   set_time_limit(120s)

@@ -3,7 +3,9 @@
 import browser
 import math { tau }
 import ../playback { Move, Playback }
+import ../rules/bottle { Bottle }
 import ../rules/grid { Direction, opposite }
+import ../rules/queue { Tag }
 import ./pen {
   Pen, Point, angle, center, cream, disc, ink, outline, ring, scatter, slab, square, write,
 }
@@ -76,16 +78,25 @@ fn paint_flying_cap(pen: Pen, at: Point, part: F64) {
   pen.restore()
 }
 
-// Marks a full bottle with its place in the order of eruptions.
-pub fn paint_queue_tag(pen: Pen, at: Point, cap: Direction, turn: Int) {
-  ring(pen, at.x, at.y, 52.0, "#ff6b4a", 5.0)
-  paint_arrow(pen, at.moved(opposite(cap), 68.0), opposite(cap), 13.0, "#ff6b4a")
+// Rings each full bottle, and points the way that it will shoot. `places` has where each bottle is.
+// These reach into the next square, so paint them before any lettering.
+pub fn paint_warnings(pen: Pen, queue: [Tag], bottles: [Bottle], places: [Point]) {
+  for tag in queue {
+    (at, backward) = (places[tag.bottle], opposite(bottles[tag.bottle].cap))
+    ring(pen, at.x, at.y, 52.0, "#ff6b4a", 5.0)
+    paint_arrow(pen, at.moved(backward, 68.0), backward, 13.0, "#ff6b4a")
+  }
+}
 
-  tag = tag_center(at, cap)
+// Marks each full bottle with its place in the order of eruptions.
+pub fn paint_tags(pen: Pen, queue: [Tag], bottles: [Bottle], places: [Point]) {
   (width, height) = (F64(tag_width), F64(tag_height))
-  slab(pen, tag.x - width / 2.0, tag.y - height / 2.0, width, height, height / 2.0, ink)
-  outline(pen, "#ff6b4a", 3.0)
-  write(pen, ordinal(turn), tag.x, tag.y, 20.0, cream)
+  for tag in queue {
+    at = tag_center(places[tag.bottle], bottles[tag.bottle].cap)
+    slab(pen, at.x - width / 2.0, at.y - height / 2.0, width, height, height / 2.0, ink)
+    outline(pen, "#ff6b4a", 3.0)
+    write(pen, ordinal(tag.place), at.x, at.y, 20.0, cream)
+  }
 }
 
 pub fn tag_center(at: Point, cap: Direction) -> Point {
@@ -93,12 +104,12 @@ pub fn tag_center(at: Point, cap: Direction) -> Point {
   Point { x: at.x + F64(right), y: at.y + F64(down) }
 }
 
-// The tag goes beside the bottle, where it hides neither the cap nor the gauge.
+// The tag goes where it hides none of the bottle's cap, number or gauge.
 fn tag_offset(cap: Direction) -> (Int, Int) {
   // It's all on the bottle's own square, so it can't be taken for a neighbor's, or cover one's.
   claim 2 * result.0.abs() + tag_width <= 100 and 2 * result.1.abs() + tag_height <= 100
 
-  if cap.dx == 0 { (-51, 0) } else { (0, -51) }
+  if cap.dx == 0 { (-20, 18 * cap.dy) } else { (-20, -33) }
 }
 
 fn paint_arrow(pen: Pen, at: Point, direction: Direction, size: F64, color: Str) {

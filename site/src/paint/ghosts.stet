@@ -3,27 +3,35 @@ import browser
 import ../flavor { flavor_of }
 import ../preview { Preview }
 import ../rules/bottle { Bottle }
-import ./effects { paint_queue_tag, shout }
-import ./pen { Pen, Point, angle, center, outline }
-import ./soda { trace_bottle }
+import ./effects { paint_tags, paint_warnings, shout }
+import ./pen { Pen, Point, angle, center, outline, slab, square }
+import ./soda { paint_label, trace_bottle }
+
+const veil = "rgb(251 241 217 / 0.75)"
 
 pub fn paint_preview(pen: Pen, now: [Bottle], preview: Preview) {
+  places = preview.bottles.map(ghost => center(ghost.cell))
   for i, ghost in preview.bottles {
-    if ghost.cell != now[i].cell { paint_ghost(pen, i, ghost, center(now[i].cell), preview) }
+    if ghost.cell == now[i].cell { continue }
+
+    // A bottle that's about to leave this square fades, so that it isn't taken for the ghost.
+    if now.any(bottle => bottle.cell == ghost.cell) {
+      slab(pen, places[i].x - 50.0, places[i].y - 50.0, square, square, 16.0, veil)
+    }
+
+    paint_ghost(pen, i, ghost, center(now[i].cell), preview)
   }
 
-  for tag in preview.queue {
-    ghost = preview.bottles[tag.bottle]
-    paint_queue_tag(pen, center(ghost.cell), ghost.cap, tag.place)
-  }
-
+  paint_warnings(pen, preview.queue, preview.bottles, places)
   for i, ghost in preview.bottles {
+    paint_label(pen, i, ghost, places[i])
     gain = ghost.fizz - now[i].fizz
-    at = center(ghost.cell)
     if gain > 0 {
-      shout(pen, "+{gain}", Point { x: at.x + 26.0, y: at.y - 30.0 }, 26.0)
+      shout(pen, "+{gain}", Point { x: places[i].x + 30.0, y: places[i].y - 30.0 }, 26.0)
     }
   }
+
+  paint_tags(pen, preview.queue, preview.bottles, places)
 }
 
 fn paint_ghost(pen: Pen, index: Int, ghost: Bottle, from: Point, preview: Preview) {

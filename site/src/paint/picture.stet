@@ -5,7 +5,7 @@ import ../playback { Move, Playback }
 import ../rules/bottle { Bottle }
 import ../rules/grid { Cell }
 import ../rules/tray { Floor }
-import ./effects { paint_blast, paint_knock, paint_queue_tag }
+import ./effects { paint_blast, paint_knock, paint_tags, paint_warnings }
 import ./floor { paint_coaster, paint_coaster_mark, paint_glass, paint_syrup, paint_tray, rim }
 import ./pen { Pen, Point, center, square }
 import ./soda { paint_bottle, paint_gauge }
@@ -30,9 +30,9 @@ pub fn paint_picture(pen: Pen, playback: Playback, time: F64, clock: F64) {
   for i, bottle in bottles { paint_gauge(pen, bottle, places[i]) }
   for move in playback.moves { paint_knock(pen, playback, move, time) }
   for blast in playback.blasts { paint_blast(pen, blast.shot, time) }
-  for tag in playback.queue_at(time) {
-    paint_queue_tag(pen, places[tag.bottle], bottles[tag.bottle].cap, tag.place)
-  }
+  queue = playback.queue_at(time)
+  paint_warnings(pen, queue, bottles, places)
+  paint_tags(pen, queue, bottles, places)
 }
 
 fn place_of(playback: Playback, index: Int, bottle: Bottle, time: F64) -> Point {

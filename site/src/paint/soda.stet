@@ -22,7 +22,7 @@ pub fn paint_bottle(pen: Pen, index: Int, bottle: Bottle, at: Point, clock: F64)
 
   slab(pen, -36.0, -19.0, 42.0, 4.5, 2.2, "rgb(255 255 255 / 0.55)")
   pen.restore()
-  paint_label(pen, index + 1, bottle, at.moved(bottle.cap, -15.0), flavor)
+  paint_label(pen, index, bottle, at)
 }
 
 // A bottle that's one knock from full shivers, and a full one rattles.
@@ -99,11 +99,12 @@ fn paint_cap(pen: Pen, flavor: Flavor) {
 }
 
 // The number stays upright, whichever way the bottle lies.
-fn paint_label(pen: Pen, number: Int, bottle: Bottle, at: Point, flavor: Flavor) {
-  color = if bottle.is_sealed { flavor.dark } else { "#6d8f80" }
+pub fn paint_label(pen: Pen, index: Int, bottle: Bottle, middle: Point) {
+  at = middle.moved(bottle.cap, -15.0)
+  color = if bottle.is_sealed { flavor_of(index, bottle).dark } else { "#6d8f80" }
   disc(pen, at.x, at.y, 14.0, cream)
   ring(pen, at.x, at.y, 14.0, color, 1.5)
-  write(pen, "{number}", at.x, at.y, 20.0, color)
+  write(pen, "{index + 1}", at.x, at.y, 20.0, color)
 }
 
 // A row of lamps beside the bottle, with one lit for each level of fizz.
