@@ -21,7 +21,7 @@ const lessons: List<Lesson> = [
   },
   Lesson {
     title: "Five is full",
-    text: "A full bottle blows its cap, once, and shoots backward, ramming whatever is there. If several are full, the lowest number goes first.",
+    text: "A full bottle blows its cap, once, and shoots backward, ramming whatever is there. If several are full, the lowest number goes first, and tags show the order. If they skip a place, a ram is about to fill another bottle.",
     picture: ". . . 1^0 . 2>4\n(1) . . 3>4 . .",
   },
   Lesson {
