@@ -133,6 +133,12 @@ test "the tray and its message fit on a phone, either way up" {
   }
 }
 
+test "the tray can be seen in a laptop's window at 300% zoom" {
+  tab = open_game()
+  tab.resize(455, 256)
+  expect tab.bounding_box(css(".tray")).width >= 192.0
+}
+
 test "nothing that's clicked at random breaks the page" {
   set_time_limit(240s)
   open_game().run_random_steps(60)
