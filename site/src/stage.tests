@@ -139,6 +139,25 @@ test "the tray can be seen in a laptop's window at 300% zoom" {
   expect tab.bounding_box(css(".tray")).width >= 192.0
 }
 
+test "in a window of any shape, the tray is big enough to play, and the ticket covers nothing" {
+  set_time_limit(120s)
+  tab = open_game()
+  choose(tab, "Last Call")
+  tilt(tab, "up left down right left right up right")
+  for width in 320..=1000 by 20 {
+    for height in [200, 380, 520, 700, 1000] {
+      tab.resize(width, height)
+      expect tab.bounding_box(css(".tray")).width >= 192.0
+      expect not tab.overflows_horizontally(css("html, .ticket, .message"))
+      ticket = tab.bounding_box(css(".ticket"))
+      for target in [css(".tray"), css(".stamp"), css(".message")] {
+        box = tab.bounding_box(target)
+        expect box.x >= 0.0 and not box.overlaps(ticket)
+      }
+    }
+  }
+}
+
 test "nothing that's clicked at random breaks the page" {
   set_time_limit(240s)
   open_game().run_random_steps(60)
