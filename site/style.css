@@ -49,7 +49,8 @@ main {
   gap: 0.5rem 1.5rem;
 }
 
-@media (max-width: 52rem) and (orientation: portrait) {
+/* Below 40rem there's no room for the ticket beside the tray, whatever the window's shape. */
+@media (max-width: 52rem) and (orientation: portrait), (width < 40rem) {
   main { grid-template-columns: minmax(0, 1fr); align-content: start; }
 }
 
