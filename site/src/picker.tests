@@ -47,6 +47,16 @@ test "the tray can't be tilted from behind the menu, and closing that loses noth
   expect figure(tab, "tilts") == "2"
 }
 
+test "choosing the tray that's already out starts it over, and that can be undone" {
+  tab = open_game()
+  tilt(tab, "left up")
+  tab.press("m")
+  tab.press("enter")
+  expect figure(tab, "tilts") == "0"
+  tab.press("z")
+  expect figure(tab, "tilts") == "2"
+}
+
 test "a win is saved even if another tray is chosen before it has played out" {
   set_time_limit(120s)
   tab = open_game()
