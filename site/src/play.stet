@@ -36,7 +36,9 @@ pub fn begin(next: Order) {
   set_out(next)
 }
 
+// Asking for the tray that's already out is a restart, and so can be undone.
 fn set_out(next: Order) {
+  if next == @order { return start_over() }
   @order = next
   @game = Game(next.puzzle)
   @history.clear()
