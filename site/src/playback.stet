@@ -88,6 +88,15 @@ pub fn Playback.bottles_at(self, time: F64) -> List<Bottle> {
   bottles
 }
 
+// The bottles that gain a level when the move at this index ends.
+pub fn Playback.gainers(self, index: Int) -> List<Int> {
+  move = @moves[index]
+  bottles = @bottles_at(move.end - 0.001)
+  List
+    .filled_by(bottles.size, i => i)
+    .filter(i => move.slide.knocks(i) and bottles[i].is_sealed and not bottles[i].is_full())
+}
+
 pub fn Playback.syrup_at(self, time: F64) -> List<Cell> {
   var syrup = @before.syrup
   for blast in @blasts {

@@ -64,6 +64,11 @@ test "fizz shows only once the bottle has arrived" {
   expect playback.bottles_at(0.4)[0].fizz == 0 and playback.bottles_at(0.5)[0].fizz == 1
 }
 
+test "a bottle with room for one more level gets one sign, though it's knocked twice at once" {
+  playback = playback_of("1>0 2>4 .", :right)
+  expect playback.gainers(0) + playback.gainers(1) == [1, 0]
+}
+
 test "places in the queue count on through the turn" {
   playback = playback_of("2^4 . / 1^4 .", :right)
   expect playback.blasts.map(blast => tags_at(playback, blast.lit)) == [[(0, 1), (1, 2)], [(1, 2)]]

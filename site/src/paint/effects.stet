@@ -21,16 +21,15 @@ fn age(time: F64, start: F64, life: F64) -> F64? {
 }
 
 // A spark where the bottle hit, and a "+1" over each bottle that gained from it.
-pub fn paint_knock(pen: Pen, playback: Playback, move: Move, time: F64) {
+pub fn paint_knock(pen: Pen, playback: Playback, index: Int, time: F64) {
+  move = playback.moves[index]
   part = age(time, move.end, 0.7) else return
   slide = move.slide
   if not slide.is_crash() and slide.victim() is none { return }
   contact = center(slide.to()).moved(slide.direction, 0.5 * square)
   if part < 0.35 { paint_star(pen, contact, 14.0 + 45.0 * part, 7, "white") }
   pen.global_alpha = min(1.0, 3.0 * (1.0 - part))
-  for i, bottle in playback.bottles_at(move.end - 0.001) {
-    if not slide.knocks(i) or not bottle.is_sealed or bottle.is_full() { continue }
-
+  for i in playback.gainers(index) {
     // The two ends of a bottle keep their own signs, in case it's knocked on both.
     at = contact.moved(slide.direction, if i == slide.bottle { -28.0 } else { 28.0 })
     shout(pen, "+1", Point { x: at.x, y: at.y - 14.0 - 24.0 * part }, 25.0)

@@ -28,7 +28,7 @@ pub fn paint_picture(pen: Pen, playback: Playback, time: F64, clock: F64) {
   paint_ground(pen, floor, bottles, playback.syrup_at(time))
   for i, bottle in bottles { paint_bottle(pen, i, bottle, places[i], clock) }
   for i, bottle in bottles { paint_gauge(pen, bottle, places[i]) }
-  for move in playback.moves { paint_knock(pen, playback, move, time) }
+  for index in 0..playback.moves.size { paint_knock(pen, playback, index, time) }
   for blast in playback.blasts { paint_blast(pen, blast.shot, time) }
   queue = playback.queue_at(time)
   paint_warnings(pen, queue, bottles, places)
