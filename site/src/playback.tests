@@ -59,6 +59,28 @@ test "a tag's place is the one at which its bottle really erupts" (
   }
 }
 
+test "the signs over a bottle add up to the fizz that it gains" (
+  seed: u32,
+  tilts: List<Direction>,
+) {
+  var tray = crowded_tray(seed)
+  for direction in tilts {
+    before = copy tray
+    playback = Playback.of(before, take_turn(edit tray, direction))
+    signs = List.filled_by(playback.moves.size, k => k).flat_map(k => playback.gainers(k))
+    for i, was in before.bottles {
+      // A bottle that erupted in this turn had first reached five.
+      reached = if was.is_sealed and not tray.bottles[i].is_sealed {
+        5
+      } else {
+        tray.bottles[i].fizz
+      }
+
+      expect signs.count(bottle => bottle == i) == reached - was.fizz
+    }
+  }
+}
+
 test "fizz shows only once the bottle has arrived" {
   playback = playback_of("1>0 . . . .", :right)
   expect playback.bottles_at(0.4)[0].fizz == 0 and playback.bottles_at(0.5)[0].fizz == 1
