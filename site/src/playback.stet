@@ -91,7 +91,9 @@ pub fn Playback.bottles_at(self, time: F64) -> List<Bottle> {
 // The bottles that gain a level when the move at this index ends.
 pub fn Playback.gainers(self, index: Int) -> List<Int> {
   move = @moves[index]
-  bottles = @bottles_at(move.end - 0.001)
+
+  // Two knocks can fall in the same instant, so they're counted in the order of the moves.
+  bottles = Playback { before: @before, moves: @moves[..index] }.bottles_at(@duration)
   List
     .filled_by(bottles.size, i => i)
     .filter(i => move.slide.knocks(i) and bottles[i].is_sealed and not bottles[i].is_full())
