@@ -9,6 +9,9 @@ pub type Advice = tilt(direction: Direction, remaining: Int) | go_back(tilts: In
 // The first tilt of a shortest way from here, or else the fewest tilts to undo for there to be one.
 // It's none once the tray has been served.
 pub fn advise(game: Game) -> Advice? {
+  // A player who still has a tray to serve is never left without an answer.
+  claim if result is none { game.tray.is_served() }
+
   // A tilt that's advised really begins a way to serve the tray, of the length that's promised.
   claim if result is some(:tilt(direction, remaining)) {
     any tilts: List<Direction> {

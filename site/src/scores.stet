@@ -11,5 +11,8 @@ pub fn Scores.record(edit self, title: Str, tilts: Int) {
   // Playing a tray again can never lose or worsen any score.
   claim every other, best in old @best { @best.get(other) is some(now) and now <= best }
 
+  // Nor does it earn stars for any other tray.
+  claim every other: Text { other == title or @best.get(other) == (old @best).get(other) }
+
   @best[title] = min(tilts, @best.get(title) else tilts)
 }
