@@ -6,15 +6,28 @@ the spares to ram the order along and to lay syrup where it has to stop.
 
 There are 24 trays, a special for each day, and any number of made-up surprises. Drag the tray and
 let go, or use the arrow keys or buttons. Holding a drag, or pointing at a button, previews the
-tilt. Z undoes, Y redoes, R restarts, H gives a hint, M opens the menu and ? shows the rules. Par
-earns three stars, and up to two tilts more earns two. Best scores are kept in the browser, but a
-tray that's half played isn't.
+tilt. Z undoes, Y redoes, R restarts, H gives a hint, M opens the menu and ? shows the rules. A
+restart can be undone, and so can choosing the tray that's already out, which restarts it. Par earns
+three stars, and up to two tilts more earns two. Best scores are kept in the browser, but a tray
+that's half played isn't.
 
     stet run --watch    # serves it at http://127.0.0.1:8080
     stet prove
     stet test           # the page tests need Chromium
 
 It's written in Stet, whose pages are experimental. It has only been tried in Chromium.
+
+## Questions for the owner
+
+The brief doesn't settle these.
+
+- Should a half-played tray be kept? A reload, or choosing another tray, drops its tilts for good.
+  Keeping them would mean saving an attempt for each tray, and choosing between two tabs' attempts.
+- Should a surprise be playable again? A reload goes back to the last tray from the printed menu,
+  and nothing opens a surprise by its number, or an earlier day's special. Their best scores are
+  saved, but can't be seen again. An address for each tray would mend that.
+- Should the keyboard have a preview? It can only make the tilt and undo it, which shows as much and
+  costs no stars. Shift with an arrow could preview instead.
 
 ## The rules
 
@@ -64,10 +77,12 @@ that moves or knocks a bottle. Every turn that a game plays is proved to satisfy
 - A player who follows a puzzle's solution serves it, within par and for three stars. That there is
   a solution is checked each time a puzzle is made, by playing it out: at build time for the menu,
   and in the page for the rest. What's proved is that no puzzle gets past that check.
-- A hinted tilt begins a way to serve the tray in the number of tilts that's promised, and undoing
-  as far as a hint says leads to a tray that can be served. That a hint finds a way whenever there
-  is one, and the shortest, is only tested.
-- Recording a score never loses or worsens one. When it's recorded, and saving it, are only tested.
+- There's a hint for every tray that isn't yet served. A hinted tilt begins a way to serve it in the
+  number of tilts that's promised, and going back as far as a hint says leads to a tray that can be
+  served. That a hint finds a way whenever there is one, and the shortest, is only tested. Undo
+  itself remembers only the last 1,000 steps.
+- Recording a score never loses or worsens one, or touches another tray's. When it's recorded, and
+  saving it, are only tested.
 
 Outside a turn, the proofs are about calls that return, and don't rule out a panic. They stop short
 of the page: nothing is proved about which game a key or a button acts on, or about what's drawn.
@@ -84,12 +99,14 @@ has played those same turns itself.
   solution that passes the check, is only seen in that sample.
 - Following the hints serves a tray, and they find the nearest way back from a dead end.
 - The animation starts and ends as the rules say, it agrees with the preview, and each tag is up
-  while its bottle waits. After every event in the page tests, the screen is bound for the game's
-  own tray.
+  while its bottle waits. A bottle's "+1" signs add up to the fizz that it gains. After every event
+  in the page tests, the screen is bound for the game's own tray.
+- Tags can be read where they're crowded: nothing is painted over one, it has the right digit, and
+  in a preview its bottle's number is beside it. The test reads the digits from the canvas, by
+  comparing them with the bottles' labels.
 - The page: keys, buttons, drags, touches, undo, the ticket's figures, stars, saved scores, the fit
-  on a phone, and sample pixels of the canvas. No test can read the canvas's lettering, so one only
-  checks that a bottle's tag looks the same from the preview to its eruption, and unlike the tag of
-  another place. When each sound is due is tested, but nobody has listened to them.
+  in windows from 320 pixels wide, and sample pixels of the canvas. When each sound is due is
+  tested, but nobody has listened to them.
 
 ## The code
 
