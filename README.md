@@ -5,29 +5,17 @@ their coasters, still sealed. Every knock adds fizz, and a full bottle blows its
 the spares to ram the order along and to lay syrup where it has to stop.
 
 There are 24 trays, a special for each day, and any number of made-up surprises. Drag the tray and
-let go, or use the arrow keys or buttons. Holding a drag, or pointing at a button, previews the
-tilt. Z undoes, Y redoes, R restarts, H gives a hint, M opens the menu and ? shows the rules. A
-restart can be undone, and so can choosing the tray that's already out, which restarts it. Par earns
-three stars, and up to two tilts more earns two. Best scores are kept in the browser, but a tray
-that's half played isn't.
+let go, or use the arrow keys or buttons. Holding a drag, pointing at a button, or Shift with an
+arrow previews the tilt. Z undoes, Y redoes, R restarts, H gives a hint, M opens the menu and ?
+shows the rules. A restart can be undone, and so can choosing the tray that's already out, which
+restarts it. Par earns three stars, and up to two tilts more earns two. Best scores and half-played
+trays are kept in the browser, and each tray has an address to share.
 
     stet run --watch    # serves it at http://127.0.0.1:8080
     stet prove
     stet test           # the page tests need Chromium
 
 It's written in Stet, whose pages are experimental. It has only been tried in Chromium.
-
-## Questions for the owner
-
-The brief doesn't settle these.
-
-- Should a half-played tray be kept? A reload, or choosing another tray, drops its tilts for good.
-  Keeping them would mean saving an attempt for each tray, and choosing between two tabs' attempts.
-- Should a surprise be playable again? A reload goes back to the last tray from the printed menu,
-  and nothing opens a surprise by its number, or an earlier day's special. Their best scores are
-  saved, but can't be seen again. An address for each tray would mend that.
-- Should the keyboard have a preview? It can only make the tilt and undo it, which shows as much and
-  costs no stars. Shift with an arrow could preview instead.
 
 ## The rules
 
@@ -49,6 +37,40 @@ The brief left the details open, and these are the ones that were chosen.
   skids across.
 - A tray is served when a turn ends with each ordered bottle sealed on its own coaster. It's lost
   if one of them erupts, though that can be undone.
+
+## Keeping your place
+
+- Each tray's counted tilts are kept after every tilt, undo, redo and restart. However you come back
+  to a tray, it's at once just what those tilts make of its start, even if that's lost. Coming back
+  never adds fizz or changes a score.
+- Undo then goes back through the kept tilts to the start. What could be redone isn't kept, nor is
+  anything from before a restart.
+- A tray comes out fresh if it was left served or with no tilts, or if what's kept for it can't be
+  read or played to its last tilt. So does one whose tilts the browser had no room for.
+- With two tabs on one tray, the later change is kept, and neither tab's game changes. Opening a
+  tray isn't a change, and nor is a tilt that isn't counted.
+
+## Addresses
+
+- `?tray=17` is a tray on the menu, from 1 to 24. `?surprise=7` is a surprise, from 1 to 99999.
+  `?special=2027-02-14` is a day's special, from 2000-01-01 up to the player's tomorrow. It's headed
+  "Today's special" while it's that day for the player, and otherwise "Daily special".
+- The plain address opens the last of the 24 that was chosen, from the menu or by Next tray.
+  Following a link, Back and Forward don't count as choosing.
+- A bad value, or more than one of the three (or one of them twice), opens what the plain address
+  would, and says "There's no such tray." Anything else in an address is ignored. No address, and
+  nothing that's saved, can break the page or set out a tray that has no solution.
+- Choosing another tray adds its address to the browser's history. A plain or bad address is
+  replaced by that of the tray that it opened, so that Back and a reload find the same tray.
+- Copy link copies the tray's whole address, or shows it if the browser refuses. What it says, and
+  "There's no such tray.", show even on a tray that's served or lost, in place of the usual message.
+
+## The keyboard's preview
+
+- Shift with an arrow previews as pointing at its button does, and changes nothing in the game. It
+  calls off a drag. If a turn is playing out, the preview waits for its end.
+- It stays until another preview replaces it, or until Escape, a tilt, undo, redo, restart, another
+  tray or a dialog. Those keys end it even when they have nothing else to do.
 
 ## What's proved
 
