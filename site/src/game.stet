@@ -14,7 +14,16 @@ pub type Game {
 }
   // The tray is just what the counted tilts have made of the puzzle's own.
   claim tray_after_tilts(@puzzle.start, @tilts) == some(@tray)
+  claim are_all_counted(@puzzle.start, @tilts)
   claim every method { @puzzle == old @puzzle }
+
+// Whether each tilt is made on a tray that's still in play, and does something to it.
+spec fn are_all_counted(start: Tray, tilts: [Direction]) -> Bool {
+  every done, direction in tilts {
+    tray_after_tilts(start, tilts[..done]) is some(tray)
+      and not tray.is_served() and not tray.is_spoiled() and not is_at_rest(tray, direction)
+  }
+}
 
 pub fn Game.new(puzzle: Puzzle) -> Game {
   claim result.puzzle == puzzle and result.tilts.is_empty()
@@ -48,6 +57,21 @@ pub fn Game.tilt(edit self, direction: Direction) -> Turn? {
   @tray = tray
   @tilts.push(direction)
   turn
+}
+
+// The game that these tilts make, or none if one of them wouldn't be counted.
+pub fn Game.after(puzzle: Puzzle, tilts: [Direction]) -> Game? {
+  claim (result is not none) == are_all_counted(puzzle.start, tilts)
+  claim if result is some(game) { game.puzzle == puzzle and game.tilts == tilts }
+
+  var game = Game(puzzle)
+  for done, direction in tilts {
+    invariant game.puzzle == puzzle and game.tilts == tilts[..done]
+
+    _ = try game.tilt(direction)
+  }
+
+  game
 }
 
 // A player who follows any puzzle's solution serves it, and in no more than par, even though a game

@@ -1,0 +1,38 @@
+// What's kept of a game between visits, and the game that comes back from it.
+import ./game { Game }
+import ./rules/grid { Direction }
+import ./rules/puzzle { Puzzle }
+
+// The counted tilts, as in "right up". A tray that's served is done with, and keeps none.
+pub fn text_of(game: Game) -> Text {
+  if game.outcome() == :served { "" } else { game.tilts.map(tilt => tilt.name).join(" ") }
+}
+
+// The text may have been written by anyone. Unless all of it can be played, the tray is fresh.
+pub fn game_from(puzzle: Puzzle, text: Str) -> Game {
+  claim result.puzzle == puzzle
+
+  resume(puzzle, tilts_in(text) else [])
+}
+
+fn tilts_in(text: Str) -> List<Direction>? {
+  var tilts = List<Direction>()
+  for word in text.words() { tilts.push(try Direction.from_name(word)) }
+  tilts
+}
+
+fn resume(puzzle: Puzzle, tilts: [Direction]) -> Game {
+  claim result.puzzle == puzzle
+  claim result.tilts == tilts or result.tilts.is_empty()
+
+  // Kept tilts can't hand the player a win.
+  claim result.tilts.is_empty() or not result.tray.is_served()
+
+  if Game.after(puzzle, tilts) is some(game) and game.outcome() != :served { return game }
+  Game(puzzle)
+}
+
+// No game that was left unserved is ever dropped or altered, whether it was in play or lost.
+pub proof fn comes_back_as_left(game: Game) {
+  claim game.tray.is_served() or resume(game.puzzle, game.tilts) == game
+}
