@@ -74,6 +74,14 @@ pub fn Game.after(puzzle: Puzzle, tilts: [Direction]) -> Game? {
   game
 }
 
+// The game as it stood before its last tilt.
+pub fn Game.one_tilt_back(self) -> Game {
+  require not @tilts.is_empty()
+  claim result.puzzle == @puzzle and result.tilts == @tilts[..@tilts.size - 1]
+
+  Game.after(@puzzle, @tilts[..@tilts.size - 1]) else panic("each of these tilts was counted")
+}
+
 // A player who follows any puzzle's solution serves it, and in no more than par, even though a game
 // ignores an idle tilt and stops as soon as it's over.
 pub fn follow_solution(puzzle: Puzzle) -> Game {

@@ -1,4 +1,5 @@
 // What's kept of a game between visits, and the game that comes back from it.
+import extra/undo
 import ./game { Game }
 import ./rules/grid { Direction }
 import ./rules/puzzle { Puzzle }
@@ -35,4 +36,24 @@ fn resume(puzzle: Puzzle, tilts: [Direction]) -> Game {
 // No game that was left unserved is ever dropped or altered, whether it was in play or lost.
 pub proof fn comes_back_as_left(game: Game) {
   claim game.tray.is_served() or resume(game.puzzle, game.tilts) == game
+}
+
+// Where Undo or Redo leads. The tilts that a tray came back with don't get a whole game each, since
+// that would take memory by the square of their number.
+pub type UndoStep = to(Game) | one_tilt_back
+
+// How many steps Undo remembers, besides the tilts that a tray came back with.
+const undo_steps = 1000
+
+pub fn history_of(game: Game) -> undo.History<UndoStep> {
+  var history = undo.History<UndoStep>.new(game.tilts.size + undo_steps)
+  for _ in game.tilts { history.record(:one_tilt_back) }
+  history
+}
+
+pub fn UndoStep.taken_from(self, game: Game) -> Game {
+  match self {
+    :to(other) => other
+    :one_tilt_back => game.one_tilt_back()
+  }
 }

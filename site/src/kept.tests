@@ -30,3 +30,22 @@ test "text that can't be read, or played to its end, gives a fresh tray" {
     expect game_from(first_order, text) == Game(first_order)
   }
 }
+
+test "Undo reaches the start of a tray that came back with over a thousand tilts" {
+  set_time_limit(120s)
+
+  // On Sticky Business, the bottles can creep up and down a stripe for ever.
+  puzzle = menu.orders[1].puzzle
+  var game = game_from(puzzle, "up left up" + " down up".repeat(500))
+  var history = history_of(game)
+  history.record(:to(game))
+  _ = game.tilt(:down)
+  for left in reverse 0..1004 {
+    var step = UndoStep.to(game)
+    expect history.undo(edit step)
+    game = step.taken_from(game)
+    expect game.tilts.size == left
+  }
+
+  expect game == Game(puzzle) and not history.can_undo()
+}

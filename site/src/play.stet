@@ -3,6 +3,7 @@ import locale
 import time
 import extra/undo
 import ./game { Game }
+import ./kept { UndoStep, history_of }
 import ./menu { Order }
 import ./playback { Playback }
 import ./progress
@@ -14,7 +15,7 @@ import ./words
 
 pub var order = menu.orders[0]
 pub var game = Game(menu.orders[0].puzzle)
-pub var history = undo.History<Game>.new()
+pub var history = undo.History<UndoStep>.new()
 pub var notice: Text = words.how_to_tilt
 
 // A score is filed under the order's title, so the game has to be that order's.
@@ -27,22 +28,27 @@ tested claim show.playback.syrup_at(show.playback.duration) == @game.tray.syrup
 // The end isn't announced until it has been seen to happen.
 pub live outcome = if show.is_settled { @game.outcome() } else { :playing }
 
-task resume {
-  if progress.last_opened() is some(last) { set_out(last) }
-}
+task resume { set_out(progress.last_opened() else menu.orders[0]) }
 
 pub fn begin(next: Order) {
   progress.remember(next)
-  set_out(next)
+  pick(next)
 }
 
 // Asking for the tray that's already out is a restart, and so can be undone.
+fn pick(next: Order) {
+  if next == @order { start_over() } else { set_out(next) }
+}
+
+// Brings a tray out as it was left.
 fn set_out(next: Order) {
-  if next == @order { return start_over() }
+  // Coming back saves nothing, so it can't change a score or what another tab has kept.
+  claim never uses Storage.set
+
   @order = next
-  @game = Game(next.puzzle)
-  @history.clear()
-  jump(words.how_to_tilt)
+  @game = progress.kept_game(next)
+  @history = history_of(@game)
+  jump(if @game.tilts.is_empty() { words.how_to_tilt } else { "Back where you left off." })
 }
 
 // Past the end of the menu, the surprises never run out.
@@ -53,17 +59,18 @@ pub fn begin_next() {
 
 pub fn begin_special() {
   today = locale.local_date(Clock.now()) else time.date(Clock.now())
-  set_out(specials.of_the_day(today))
+  pick(specials.of_the_day(today))
 }
 
-pub fn begin_surprise() { set_out(specials.surprise(1 + Random.below(99_999))) }
+pub fn begin_surprise() { pick(specials.surprise(1 + Random.below(99_999))) }
 
 pub fn tilt(direction: Direction) {
   if @game.outcome() != :playing { return }
   sound.wake()
   before = copy @game
   if @game.tilt(direction) is some(turn) {
-    @history.record(before)
+    @history.record(:to(before))
+    progress.keep(@order, @game)
     if @game.outcome() == :served { progress.record(@order, @game.tilts.size) }
     @notice = words.of_turn(turn)
     show.start(Playback.of(before.tray, turn))
@@ -74,19 +81,26 @@ pub fn tilt(direction: Direction) {
 }
 
 pub fn step_back() {
-  if @history.undo(edit @game) { jump("Undone.") }
+  var step = UndoStep.to(@game)
+  if @history.undo(edit step) { go(step, "Undone.") }
 }
 
 pub fn step_forward() {
-  if @history.redo(edit @game) { jump("Redone.") }
+  var step = UndoStep.to(@game)
+  if @history.redo(edit step) { go(step, "Redone.") }
 }
 
 // Starting over is a step like any other, so it can be undone.
 pub fn start_over() {
   if @game.tilts.is_empty() { return }
-  @history.record(@game)
-  @game = Game(@order.puzzle)
-  jump("Here's a fresh tray.")
+  @history.record(:to(@game))
+  go(:to(Game(@order.puzzle)), "Here's a fresh tray.")
+}
+
+fn go(step: UndoStep, notice: Str) {
+  @game = step.taken_from(@game)
+  progress.keep(@order, @game)
+  jump(notice)
 }
 
 pub fn say(notice: Str) { @notice = notice }

@@ -3,11 +3,11 @@ import test_tabs { BrowserTab, TestColor, becomes_true, css, open_blank_tab, wai
 
 // Every frame is really painted, so the tests ask for few of them. They ask for less motion too,
 // since the tray leans in real time and would move the pixels that they read.
-pub fn open_game() -> BrowserTab {
-  tab = open_blank_tab()
+pub fn open_game(address: Str = "/", browser: Str = "tab") -> BrowserTab {
+  tab = open_blank_tab(browser: browser)
   tab.set_frame_rate(5)
   tab.set_reduced_motion(true)
-  tab.visit("/")
+  tab.visit(address)
   tab
 }
 
@@ -17,6 +17,11 @@ pub fn figure(tab: BrowserTab, id: Str) -> Text { tab.texts(css("#{id}")).join("
 
 // The words on each bottle's line of the ticket, without its number.
 pub fn lines(tab: BrowserTab) -> List<Text> { tab.texts(css(".ticket li span:not(.number-dot)")) }
+
+// The canvas in words, which give each bottle's square and the syrup.
+pub fn layout(tab: BrowserTab) -> Text {
+  tab.attribute(css(".tray canvas"), "aria-label") else panic("the canvas has no label")
+}
 
 pub fn watch(tab: BrowserTab) { expect becomes_true(10s, () => status(tab) != "") }
 

@@ -1,5 +1,7 @@
-// The player's scores, as this browser keeps them.
+// The player's scores and half-played trays, as this browser keeps them.
 import storage
+import ./game { Game }
+import ./kept
 import ./menu { Order }
 import ./scores { Scores }
 
@@ -17,4 +19,20 @@ pub fn remember(order: Order) { @saved.change(it => it.last_opened = copy order.
 
 pub fn last_opened() -> Order? {
   menu.orders.first_where(order => order.title == @saved.value.last_opened)
+}
+
+// Each tray has a key of its own, so that tabs on different trays can't undo each other's saves.
+fn tilts_key(order: Order) -> Text { "do-not-shake.tilts/{order.title}" }
+
+pub fn keep(order: Order, game: Game) {
+  text = kept.text_of(game)
+
+  // If there's no room, older tilts mustn't pass for the place where the player left off.
+  if text.is_empty() or not Storage.set(:local, tilts_key(order), text) {
+    _ = Storage.set(:local, tilts_key(order), none)
+  }
+}
+
+pub fn kept_game(order: Order) -> Game {
+  kept.game_from(order.puzzle, Storage.get(:local, tilts_key(order)) else "")
 }
