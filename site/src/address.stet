@@ -1,0 +1,58 @@
+// Which tray an address asks for, and the address of each tray.
+import time { Date }
+import url { Param }
+import ./menu { Order }
+import ./specials
+
+pub const surprise_count = 99_999
+const first_special = Date { year: 2000, month: 1, day: 1 }
+
+pub type TrayNumber = Int where 1 <= it <= menu.orders.size
+pub type SurpriseNumber = Int where 1 <= it <= surprise_count
+
+pub type Address = tray(TrayNumber) | surprise(SurpriseNumber) | special(Date)
+
+pub type Request = plain | named(Address) | bad
+
+pub fn Address.order(self) -> Order {
+  match self {
+    :tray(number) => menu.orders[number - 1]
+    :surprise(number) => specials.surprise(number)
+    :special(date) => specials.of_the_day(date)
+  }
+}
+
+pub fn Address.href(self) -> Href {
+  match self {
+    :tray(number) => "?tray={number}"
+    :surprise(number) => "?surprise={number}"
+    :special(date) => "?special={date}"
+  }
+}
+
+// `link` is whatever is in the address bar, and `today` is the player's.
+pub fn request_in(link: Str, today: Date) -> Request {
+  // No link shows a special before its time, though a friend may be a day ahead.
+  claim if result is :named(:special(date)) {
+    date.year >= 2000 and date.day_number() <= today.day_number() + 1
+  }
+
+  query = link.cut('#').0.cut('?').1 else ""
+  match url.parse_query(query).filter(it => it.name is "tray" | "surprise" | "special") {
+    [] => :plain
+    [only] => if address_in(only, today) is some(address) { :named(address) } else { :bad }
+    else => :bad
+  }
+}
+
+fn address_in(param: Param, today: Date) -> Address? {
+  match param.name {
+    "tray" => :tray(try TrayNumber.of(try param.value.parse_digits(10)))
+    "surprise" => :surprise(try SurpriseNumber.of(try param.value.parse_digits(10)))
+    else => {
+      date = try Date.parse(param.value)
+      if date < first_special or date.day_number() > today.day_number() + 1 { return none }
+      :special(date)
+    }
+  }
+}

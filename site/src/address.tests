@@ -1,0 +1,57 @@
+const today = Date { year: 2027, month: 3, day: 1 }
+
+fn title_at(link: Str) -> Text? {
+  :named(address) = request_in(link, today) else return none
+  address.order().title
+}
+
+test "an address names a tray, up to each end of its range" {
+  expect title_at("/?tray=1") == "First Order" and title_at("/?tray=24") == "Last Call"
+  expect title_at("/?tray=17") == "The Long Way Round"
+  for number in [1, 99999] {
+    expect title_at("/?surprise={number}") == "Surprise No. {number}"
+  }
+
+  for date in ["2000-01-01", "2024-02-29", "2027-03-01", "2027-03-02"] {
+    expect title_at("/?special={date}") == "Special of {date}"
+  }
+}
+
+test "a bad value, or more than one tray, is a bad address" {
+  for query in [
+    "tray=0", "tray=25", "tray=six", "tray=", "tray", "tray=+7", "tray=%2B7", "tray=7.0",
+    "tray=%ff", "tray=%", "tray=7?x", "tray=18446744073709551617", "surprise=0", "surprise=-7",
+    "surprise=100000", "special=1999-12-31", "special=2027-02-30", "special=2027-03-03",
+    "special=2027-3-1", "special=9999-12-31", "special=7", "tray=2&surprise=7", "tray=2&tray=3",
+    "tray=2&tray=2", "tray=2&special=", "surprise=7&from=chat&special=2027-03-01",
+  ] {
+    expect request_in("/?{query}", today) == :bad
+  }
+}
+
+test "anything else in an address is ignored" {
+  for link in ["/", "/?", "/?from=chat", "/?Tray=2", "/?ashtray=2", "/#?tray=2", "/?x=tray%3D2"] {
+    expect request_in(link, today) == :plain
+  }
+
+  for link in [
+    "/?tray=2&from=chat", "/?%=%ff&&tray=2", "/?tray=2#&tray=3", "/index.html?tray=%32",
+  ] {
+    expect request_in(link, today) == :named(:tray(2))
+  }
+}
+
+test "every tray's address leads back to it" {
+  set_time_limit(120s)
+  var addresses = List<Address>()
+  for number in 1..=24 { addresses.push(:tray(number)) }
+  for number in 1..=99_999 { addresses.push(:surprise(number)) }
+  for date in first_special.through(today) { addresses.push(:special(date)) }
+  for address in addresses {
+    expect request_in("/{address.href()}", today) == :named(address)
+  }
+}
+
+test "no text in an address causes a panic" (start: Text, value: Text, day: Date) {
+  _ = request_in("{start}?{each("tray", "surprise", "special")}={value}", day)
+}
