@@ -14,6 +14,10 @@ pub type Address = tray(TrayNumber) | surprise(SurpriseNumber) | special(Date)
 
 pub type Request = plain | named(Address) | bad
 
+pub fn Address.of_listed(order: Order) -> Address {
+  :tray(1 + (menu.orders.find(order) else panic("it isn't on the menu")))
+}
+
 pub fn Address.order(self) -> Order {
   match self {
     :tray(number) => menu.orders[number - 1]

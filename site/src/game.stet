@@ -21,7 +21,9 @@ pub type Game {
 spec fn are_all_counted(start: Tray, tilts: [Direction]) -> Bool {
   every done, direction in tilts {
     tray_after_tilts(start, tilts[..done]) is some(tray)
-      and not tray.is_served() and not tray.is_spoiled() and not is_at_rest(tray, direction)
+      and not tray.is_served()
+      and not tray.is_spoiled()
+      and not is_at_rest(tray, direction)
   }
 }
 

@@ -3,7 +3,13 @@ import ./play
 import ./show
 import ./words
 
-live text = match play.outcome {
+live text = if play.last_remark is some((remark, outcome)) and outcome == play.outcome {
+  remark
+} else {
+  @usual_text
+}
+
+live usual_text = match play.outcome {
   :served => words.of_win(play.game)
   :spoiled => words.of_loss(play.game)
   :playing => if show.is_settled { play.notice } else { "" }

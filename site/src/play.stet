@@ -1,8 +1,10 @@
 // The tray that's being played, and what the player can do to it.
 import locale
+import router
 import time
 import extra/undo
-import ./game { Game }
+import ./address { Address, Request, request_in, surprise_count }
+import ./game { Game, Outcome }
 import ./kept { UndoStep, history_of }
 import ./menu { Order }
 import ./playback { Playback }
@@ -10,13 +12,16 @@ import ./progress
 import ./rules/grid { Direction }
 import ./show
 import ./sound
-import ./specials
 import ./words
 
+pub var address = Address.tray(1)
 pub var order = menu.orders[0]
 pub var game = Game(menu.orders[0].puzzle)
 pub var history = undo.History<UndoStep>.new()
 pub var notice: Text = words.how_to_tilt
+
+// What's said in place of the usual message, for as long as the tray has this outcome.
+pub var last_remark: (Text, Outcome)? = none
 
 // A score is filed under the order's title, so the game has to be that order's.
 tested claim @game.puzzle == @order.puzzle
@@ -28,25 +33,51 @@ tested claim show.playback.syrup_at(show.playback.duration) == @game.tray.syrup
 // The end isn't announced until it has been seen to happen.
 pub live outcome = if show.is_settled { @game.outcome() } else { :playing }
 
-task resume { set_out(progress.last_opened() else menu.orders[0]) }
+task follow_address {
+  open(request_in(Window.address(), today()))
+  loop {
+    await Window.wait_for(["popstate"])
+    request = request_in(Window.address(), today())
+    if request != :named(@address) { open(request) }
+  }
+}
+
+fn open(request: Request) {
+  // Following an address saves nothing, so it can't change a score or what a tab has kept.
+  claim never uses Storage.set
+
+  if request is :named(named) { return set_out(named) }
+  set_out(Address.of_listed(progress.last_opened() else menu.orders[0]))
+
+  // The plain address may mean another tray by the time that Back returns to it.
+  router.replace(@address.href())
+  if request == :bad { remark("There's no such tray.") }
+}
 
 pub fn begin(next: Order) {
   progress.remember(next)
-  pick(next)
+  pick(Address.of_listed(next))
 }
 
 // Asking for the tray that's already out is a restart, and so can be undone.
-fn pick(next: Order) {
-  if next == @order { start_over() } else { set_out(next) }
+fn pick(next: Address) {
+  if next == @address {
+    router.replace(next.href())
+    start_over()
+  } else {
+    router.push(next.href())
+    set_out(next)
+  }
 }
 
 // Brings a tray out as it was left.
-fn set_out(next: Order) {
-  // Coming back saves nothing, so it can't change a score or what another tab has kept.
+fn set_out(next: Address) {
+  // Nor does coming back by any other way.
   claim never uses Storage.set
 
-  @order = next
-  @game = progress.kept_game(next)
+  @address = next
+  @order = next.order()
+  @game = progress.kept_game(@order)
   @history = history_of(@game)
   jump(if @game.tilts.is_empty() { words.how_to_tilt } else { "Back where you left off." })
 }
@@ -57,12 +88,11 @@ pub fn begin_next() {
   if menu.orders.get(place + 1) is some(next) { begin(next) } else { begin_surprise() }
 }
 
-pub fn begin_special() {
-  today = locale.local_date(Clock.now()) else time.date(Clock.now())
-  pick(specials.of_the_day(today))
-}
+pub fn begin_special() { pick(:special(today())) }
 
-pub fn begin_surprise() { pick(specials.surprise(1 + Random.below(99_999))) }
+fn today() -> time.Date { locale.local_date(Clock.now()) else time.date(Clock.now()) }
+
+pub fn begin_surprise() { pick(:surprise(1 + Random.below(surprise_count))) }
 
 pub fn tilt(direction: Direction) {
   if @game.outcome() != :playing { return }
@@ -72,10 +102,10 @@ pub fn tilt(direction: Direction) {
     @history.record(:to(before))
     progress.keep(@order, @game)
     if @game.outcome() == :served { progress.record(@order, @game.tilts.size) }
-    @notice = words.of_turn(turn)
+    say(words.of_turn(turn))
     show.start(Playback.of(before.tray, turn))
   } else {
-    @notice = "Nothing can slide {direction.name}, so that tilt wasn't counted."
+    say("Nothing can slide {direction.name}, so that tilt wasn't counted.")
     show.start(Playback { before: before.tray, direction, level_at: 0.2 })
   }
 }
@@ -103,10 +133,16 @@ fn go(step: UndoStep, notice: Str) {
   jump(notice)
 }
 
-pub fn say(notice: Str) { @notice = notice }
+pub fn say(notice: Str) {
+  @notice = notice
+  @last_remark = none
+}
+
+// Unlike a notice, this shows at once, even during a turn or on a tray that's served or lost.
+fn remark(text: Str) { @last_remark = (text, @outcome) }
 
 // Shows the game as it now stands, with nothing to play out.
 fn jump(notice: Str) {
-  @notice = notice
+  say(notice)
   show.hold(@game.tray)
 }

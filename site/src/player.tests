@@ -23,6 +23,8 @@ pub fn layout(tab: BrowserTab) -> Text {
   tab.attribute(css(".tray canvas"), "aria-label") else panic("the canvas has no label")
 }
 
+pub fn title(tab: BrowserTab) -> Text { tab.texts(css(".ticket h2")).join("") }
+
 pub fn watch(tab: BrowserTab) { expect becomes_true(10s, () => status(tab) != "") }
 
 // Presses each arrow key in turn, and watches the last tilt to its end.

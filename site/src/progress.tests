@@ -6,11 +6,7 @@ with test_tabs
 
 const back = "Back where you left off."
 
-fn open_long_way() -> BrowserTab {
-  tab = open_game()
-  choose(tab, "The Long Way Round")
-  tab
-}
+fn open_long_way() -> BrowserTab { open_game("/?tray=17") }
 
 fn is_fresh(tab: BrowserTab) -> Bool {
   figure(tab, "tilts") == "0" and status(tab) == words.how_to_tilt and tab.is_disabled("Undo")
@@ -93,13 +89,13 @@ test "Undo and Redo go to and fro across the place where a tray came back" {
 test "of two tabs on one tray, the later change is kept, and neither game changes" {
   set_time_limit(120s)
   first = open_long_way()
-  second = open_game()
+  second = open_long_way()
   tilt(first, "right")
   expect is_fresh(second)
   tilt(second, "up")
   expect layout(first).contains("Bottle 1 at E5") and figure(first, "tilts") == "1"
   expect layout(second).contains("Bottle 1 at C4") and figure(second, "tilts") == "1"
-  expect layout(open_game()).contains("Bottle 1 at C4")
+  expect layout(open_long_way()).contains("Bottle 1 at C4")
 
   // Leaving the tray isn't a change.
   choose(first, "First Order")
