@@ -1,9 +1,8 @@
 // The tray that's being played, and what the player can do to it.
-import locale
 import router
-import time
 import extra/undo
 import ./address { Address, Request, request_in, surprise_count }
+import ./calendar { today }
 import ./game { Game, Outcome }
 import ./kept { UndoStep, history_of }
 import ./menu { Order }
@@ -89,8 +88,6 @@ pub fn begin_next() {
 }
 
 pub fn begin_special() { pick(:special(today())) }
-
-fn today() -> time.Date { locale.local_date(Clock.now()) else time.date(Clock.now()) }
 
 pub fn begin_surprise() { pick(:surprise(1 + Random.below(surprise_count))) }
 

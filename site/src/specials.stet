@@ -7,7 +7,7 @@ import ./rules/invent { invent }
 pub fn of_the_day(date: Date) -> Order {
   Order {
     title: "Special of {date}",
-    heading: "Today's special",
+    heading: "Daily special",
     tip: "The kitchen makes up a new tray each day, and everyone gets the same one.",
     puzzle: invent(date.day_number()),
   }

@@ -1,5 +1,5 @@
-import test_tabs { BrowserTab, css }
-import ./player { choose, figure, open_game, status, tilt }
+import test_tabs { BrowserTab, css, open_blank_tab, wait }
+import ./player { choose, figure, open_game, status, tilt, title }
 
 fn picture(tab: BrowserTab) -> Text? { tab.attribute(css(".tray canvas"), "aria-label") }
 
@@ -45,4 +45,40 @@ test "after the last tray on the menu come the surprises" with test_tabs {
   tab.click("Menu")
   tab.click("Surprise me")
   expect tab.is_visible("Off the menu") and picture(tab) != first_seen
+}
+
+fn heading(tab: BrowserTab) -> Text { tab.texts(css("hgroup p")).join("") }
+
+test "a special's address gives the menu's tray, and only today's is headed so" with test_tabs {
+  set_time_limit(120s)
+  tab = open_game()
+  tab.click("Menu")
+  tab.click("Today's special")
+  from_menu = picture(tab)
+  tab.visit("/?special=2027-03-01")
+  expect picture(tab) == from_menu and heading(tab) == "Today's special"
+  for date in ["2027-02-14", "2027-03-02"] {
+    tab.visit("/?special={date}")
+    expect title(tab) == "Special of {date}" and heading(tab) == "Daily special"
+  }
+}
+
+test "today and tomorrow are the player's own, and move on at midnight" with test_tabs {
+  set_time_limit(120s)
+  tab = open_blank_tab()
+
+  // It's just after 23:00 on February 28 there.
+  tab.set_time_zone("Pacific/Honolulu")
+  tab.visit("/?special=2027-03-02")
+  expect status(tab) == "There's no such tray."
+  tab.visit("/?special=2027-02-28")
+  tab.hide()
+  wait(58m)
+  expect heading(tab) == "Today's special"
+  wait(2m)
+  expect heading(tab) == "Daily special"
+  tab.show()
+  tab.click("Menu")
+  tab.click("Today's special")
+  expect title(tab) == "Special of 2027-03-01" and heading(tab) == "Today's special"
 }

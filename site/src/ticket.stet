@@ -1,5 +1,6 @@
 // The waiter's ticket, which has the order, the score and the buttons.
 import icons { Icon }
+import ./calendar
 import ./flavor { flavor_of }
 import ./hint
 import ./play
@@ -9,9 +10,11 @@ import ./show
 import ./words
 
 pub view Ticket() {
+  live is_todays = play.address == :special(calendar.shown_today)
+
   <aside class="ticket" aria-label="Ticket">
     <hgroup>
-      <p>{play.order.heading}</p>
+      <p>{if @is_todays { "Today's special" } else { play.order.heading }}</p>
       <h2>{play.order.title}</h2>
     </hgroup>
     <p class="tip">{play.order.tip}</p>
