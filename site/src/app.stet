@@ -1,12 +1,15 @@
 import icons { Icon }
 import ./help { Help }
 import ./keys
+import ./link { BrowserCopier, Copier }
 import ./message { Message }
 import ./panels
 import ./picker { Picker }
 import ./sound
 import ./stage { Stage }
 import ./ticket { Ticket }
+
+with Copier = BrowserCopier {}
 
 view Page() {
   <div class="diner light" on.keydown={keys.press(event)}>

@@ -11,7 +11,7 @@
   font-size: 1rem;
 }
 
-p { margin: 0; line-height: 1.3; }
+p { margin: 0; line-height: 1.3; overflow-wrap: anywhere; }
 button { flex: none; min-height: 2.75rem; font-weight: 700; }
 .message-playing { text-align: center; }
 .message-served, .message-spoiled { background: var(--cream); color: var(--ink); font-weight: 600; }

@@ -136,7 +136,7 @@ pub fn say(notice: Str) {
 }
 
 // Unlike a notice, this shows at once, even during a turn or on a tray that's served or lost.
-fn remark(text: Str) { @last_remark = (text, @outcome) }
+pub fn remark(text: Str) { @last_remark = (text, @outcome) }
 
 // Shows the game as it now stands, with nothing to play out.
 fn jump(notice: Str) {

@@ -3,6 +3,7 @@ import icons { Icon }
 import ./calendar
 import ./flavor { flavor_of }
 import ./hint
+import ./link
 import ./play
 import ./progress
 import ./rules/bottle { Bottle }
@@ -14,7 +15,9 @@ pub view Ticket() {
 
   <aside class="ticket" aria-label="Ticket">
     <hgroup>
-      <p>{if @is_todays { "Today's special" } else { play.order.heading }}</p>
+      <p>
+        {if @is_todays { "Today's special" } else { play.order.heading }}
+      </p>
       <h2>{play.order.title}</h2>
     </hgroup>
     <p class="tip">{play.order.tip}</p>
@@ -40,6 +43,9 @@ pub view Ticket() {
       </button>
       <button disabled={play.outcome != :playing} on.click={hint.give()}>
         <Icon name={icons.lightbulb}/>"Hint"
+      </button>
+      <button class="copy-link" on.click={link.share()}>
+        <Icon name={icons.link}/>"Copy link"
       </button>
     </div>
   </aside>
