@@ -1,4 +1,5 @@
-// The tilt that the player is thinking about, by dragging the tray or pointing at a button.
+// The tilt that the player is thinking about, by dragging the tray, pointing at a button or
+// pressing Shift with an arrow.
 import extra/gestures
 import ./panels
 import ./play
@@ -16,14 +17,15 @@ var pointers = gestures.Pointers.new()
 var pull: Pull? = none
 var pointed_at: Direction? = none
 
+// This is kept apart, since it stays when the pointer leaves a button.
+var keyed: Direction? = none
+
 live pulled = if @pull is some(held) { direction_of(held) } else { none }
 live is_ready = show.is_settled and play.outcome == :playing
 
-pub live preview = if @is_ready {
-  (if @pull is none { @pointed_at } else { @pulled }).map(way => Preview.of(play.game.tray, way))
-} else {
-  none
-}
+live aimed = if @keyed is not none { @keyed } else if @pull is none { @pointed_at } else { @pulled }
+
+pub live preview = if @is_ready { @aimed.map(way => Preview.of(play.game.tray, way)) } else { none }
 
 // How far the tray leans to the right and toward the player, each from -1 to 1.
 pub live lean = if @pull is some(held) and @is_ready {
@@ -39,7 +41,19 @@ fn direction_of(held: Pull) -> Direction? {
   Direction.all.max_by(way => F64(way.dx) * held.x + F64(way.dy) * held.y)
 }
 
-pub fn point_at(direction: Direction?) { @pointed_at = direction }
+pub fn point_at(direction: Direction?) {
+  @pointed_at = direction
+  if direction is not none { @keyed = none }
+}
+
+// A drag is called off, or letting go would make some other tilt than the one that's shown.
+pub fn preview_by_key(direction: Direction) {
+  @keyed = direction
+  @pointed_at = none
+  @pull = none
+}
+
+pub fn end_key_preview() { @keyed = none }
 
 // A second finger calls the drag off.
 pub fn press(event: PointerEvent) {
@@ -51,6 +65,7 @@ pub fn press(event: PointerEvent) {
 pub fn move(event: PointerEvent) {
   motion = @pointers.move(event) else return
   @pull = @pull.map(held => Pull { x: held.x + motion.dx, y: held.y + motion.dy })
+  if @pulled is not none { @keyed = none }
 }
 
 pub fn lift(event: PointerEvent) {
@@ -71,4 +86,5 @@ task forget_aim {
 
   @pull = none
   @pointed_at = none
+  @keyed = none
 }

@@ -1,5 +1,5 @@
 import test_tabs { BrowserTab, css, open_blank_tab }
-import ./player { color_at, figure, is_bare, open_game, status, watch }
+import ./player { color_at, figure, is_bare, layout, open_game, status, tilt, watch }
 
 with test_tabs
 
@@ -77,4 +77,97 @@ test "a swipe tilts, unless it's canceled or a second finger joins it" {
   tab.finger_up()
   watch(tab)
   expect status(tab) == "Tilted up, with 1 collision."
+}
+
+// The button that's lit, which is the one for the tilt that's previewed.
+fn lit(tab: BrowserTab) -> Text? {
+  if tab.count(css(".aimed")) == 0 { none } else { tab.attribute(css(".aimed"), "aria-label") }
+}
+
+test "Shift with an arrow previews until Escape, and changes nothing" {
+  tab = open_game()
+  tilt(tab, "right")
+  tab.press("z")
+  before = (layout(tab), status(tab), tab.stored_keys(:local))
+  for direction in Direction.all {
+    tab.press("shift+{direction.name}")
+    expect lit(tab) == "Tilt {direction.name}" and has_ghost(tab) == (direction == :left)
+  }
+
+  expect (layout(tab), status(tab), tab.stored_keys(:local)) == before
+  expect figure(tab, "tilts") == "0" and tab.is_disabled("Undo") and tab.is_enabled("Redo")
+  tab.press("escape")
+  expect not has_ghost(tab)
+}
+
+test "a key's preview ends at a tilt, undo, redo, restart or dialog, even an idle one" {
+  set_time_limit(120s)
+  tab = open_game()
+  for keys in ["down", "z", "y", "r", "m escape", "? escape", "right", "z", "y", "r"] {
+    tab.press("shift+left")
+    expect lit(tab) == "Tilt left"
+    for key in keys.words() { tab.press(key) }
+    watch(tab)
+    expect lit(tab) is none
+  }
+
+  tab.press("shift+left")
+  tab.press_in("Tilt down", "enter")
+  watch(tab)
+  expect status(tab).starts_with("Nothing can slide down") and lit(tab) is none
+}
+
+test "a key's preview ends when Back brings out another tray" {
+  tab = open_game()
+  player.choose(tab, "Bank Shot")
+  tab.press("shift+left")
+  expect lit(tab) == "Tilt left"
+  tab.back()
+  expect lit(tab) is none
+}
+
+test "a key's preview outlasts the pointer's leaving, a click, and letting Shift go first" {
+  tab = open_game()
+  tab.hover("Tilt up")
+  tab.press("shift+left")
+  tab.click(tray)
+  tab.key_down("shift")
+  tab.key_down("left")
+  tab.key_up("shift")
+  tab.key_repeat("left")
+  tab.key_up("left")
+  expect has_ghost(tab) and figure(tab, "tilts") == "0"
+}
+
+test "each kind of preview replaces a key's for good, and a key's replaces each kind" {
+  tab = open_game()
+  tab.press("shift+right")
+  tab.hover("Tilt up")
+  expect lit(tab) == "Tilt up"
+  tab.hover("Menu")
+  expect lit(tab) is none
+  tab.press("shift+right")
+  tab.press("h")
+  expect lit(tab) == "Tilt left"
+  tab.press("shift+right")
+  tab.press("escape")
+  expect lit(tab) is none
+  tab.press("shift+right")
+  pull_left(tab)
+  expect lit(tab) == "Tilt left"
+  tab.press("shift+up")
+  tab.pointer_up()
+  expect lit(tab) == "Tilt up" and figure(tab, "tilts") == "0"
+}
+
+test "a key's preview waits for a turn to play out, and doesn't show on a served or lost tray" {
+  set_time_limit(120s)
+  tab = open_game()
+  for key in ["left", "shift+up"] { tab.press(key) }
+  expect lit(tab) is none
+  watch(tab)
+  expect lit(tab) == "Tilt up"
+  tilt(tab, each("up right", "right left right left"))
+  tab.press("shift+down")
+  expect tab.is_disabled("Hint") and lit(tab) is none
 }

@@ -49,7 +49,9 @@ pub view Help(on.close) {
         <div><h3>{lesson.title}</h3><p>{lesson.text}</p></div>
       </div>
     }
-    <p>"Hold a drag, or point at an arrow, to see where the bottles would stop."</p>
+    <p>
+      "Hold a drag, point at an arrow, or press Shift with an arrow key, to see where the bottles would stop."
+    </p>
     <shortcuts.Sheet class="keys" commands={keys.commands}/>
   </dialog.Dialog>
 }

@@ -17,6 +17,7 @@ test "the help opens by its key, and leaves the game alone" with test_tabs {
   tab.press("?")
   wait(2s)
   expect tab.texts(css(".lesson h3")) == ["Knocks add fizz", "Five is full", "Syrup sticks"]
+  expect tab.is_visible("Preview down") and tab.has_text(css("dl.shortcuts"), "Shift")
   tab.press("left")
   tab.click("Close")
   expect tab.count(css(".lesson")) == 0 and figure(tab, "tilts") == "0"

@@ -5,7 +5,7 @@ import ./paint/effects { tag_center }
 import ./paint/floor { rim }
 import ./paint/pen { Point, center }
 import ./paint/picture { span }
-import ./player { choose, open_game }
+import ./player { choose, figure, open_game }
 import ./preview { Preview }
 import ./rules/bottle { Bottle }
 import ./rules/grid { Cell, Direction }
@@ -157,4 +157,28 @@ test "on One for the Road, bottle 4's ring doesn't strike out bottle 3's tag" {
   tab.press("down")
   wait(1s)
   expect canvas_of(tab, 6).has_clear_tag(Cell { column: 1, row: 3 }, :left)
+}
+
+test "on After You, Shift and Down tags bottle 2's ghost at C3 and bottle 3's at C5" {
+  set_time_limit(120s)
+  tab = open_game()
+  digits = learn_digits(tab)
+  choose(tab, "After You")
+  tab.press("shift+down")
+  wait(400ms)
+  canvas = canvas_of(tab, 5)
+  second = Bottle { cell: Cell { column: 2, row: 2 }, cap: :left, fizz: 5 }
+  third = Bottle { cell: Cell { column: 2, row: 4 }, cap: :down, fizz: 5 }
+  for (ghost, number, place) in [(second, 2, 1), (third, 3, 2)] {
+    expect canvas.has_clear_tag(ghost.cell, ghost.cap)
+    expect digit(canvas.label_of(ghost), digits) == number
+    expect digit(canvas.tag_of(ghost), digits) == place
+  }
+
+  expect figure(tab, "tilts") == "0" and tab.is_disabled("Undo")
+  tab.press("escape")
+  wait(400ms)
+  expect [second, third].all(ghost => not canvas.has_clear_tag(ghost.cell, ghost.cap))
+  for key in ["shift+down", "down"] { tab.press(key) }
+  expect figure(tab, "tilts") == "1"
 }

@@ -43,7 +43,10 @@ pub view Stage() {
         aria-label="Tilt {direction.name}"
         disabled={play.outcome != :playing}
         class.aimed={aim.preview?.direction == some(direction)}
-        on.click={play.tilt(direction)}
+        on.click={
+          aim.end_key_preview()
+          play.tilt(direction)
+        }
         on.pointerenter={if not event.touch { aim.point_at(direction) }}
         on.pointerleave={aim.point_at(none)}
       >
