@@ -61,8 +61,8 @@ dd { margin: 0; font: 700 2rem / 1.1 var(--font-sans); }
 /* On a phone the buttons come first, so that they're within reach of the tray. */
 @media (max-width: 52rem) and (orientation: portrait), (width < 40rem), (max-height: 32rem) {
   .ticket { gap: 0.7rem; padding: 0.7rem 0.9rem 1.6rem; }
-  .tools { grid-template-columns: repeat(5, 1fr); order: -2; gap: 0.3rem; }
-  .tools button { flex-direction: column; gap: 0.1rem; height: auto; padding: 0.4rem 0; font-size: 0.8rem; }
+  .tools { grid-template-columns: repeat(5, auto); order: -2; gap: 0.3rem; }
+  .tools button { flex-direction: column; gap: 0.1rem; height: auto; padding: 0.4rem 0; font-size: 0.75rem; }
   .copy-link { grid-column: auto; }
   dl { order: -1; }
   dl div { display: flex; align-items: baseline; justify-content: center; gap: 0.5rem; }
