@@ -107,3 +107,12 @@ test "a special and a surprise are kept apart, and come back by their addresses"
   tab.back()
   expect figure(tab, "tilts") == "1" and layout(tab) == special
 }
+
+test "a page that the browser revives shows its tray as it was last left" {
+  tab = open_game("/?tray=17")
+  tilt(tab, "right")
+  tab.fire_event(css(".diner"), "pagehide")
+  tab.store(:local, "do-not-shake.tilts/The Long Way Round", "right up", is_heard: false)
+  tab.fire_event(css(".diner"), "pageshow")
+  expect figure(tab, "tilts") == "2" and status(tab) == "Back where you left off."
+}

@@ -41,6 +41,15 @@ task follow_address {
   }
 }
 
+// Back can also revive a page that the browser had put away, whose tray may have been played since.
+task revive {
+  loop {
+    await Window.wait_for(["pagehide"])
+    await Window.wait_for(["pageshow"])
+    open(request_in(Window.address(), today()))
+  }
+}
+
 fn open(request: Request) {
   // Following an address saves nothing, so it can't change a score or what a tab has kept.
   claim never uses Storage.set
