@@ -25,15 +25,22 @@ pub fn advise(game: Game) -> Advice? {
   }
 
   if solve(game.tray) is some(tilts) { return :tilt(try tilts.first(), tilts.size) }
-  made = game.tilts.size
-  for back in 1..made {
-    if solve(replay(copy game.puzzle.start, game.tilts[..made - back])) is not none {
-      return :go_back(back)
+
+  // Every puzzle can be solved from its start, and a dead end stays dead. So halving finds where
+  // this one began, which is quick however many tilts were kept.
+  var alive = 0, dead = game.tilts.size
+  while dead - alive > 1 {
+    invariant 0 <= alive <= dead <= game.tilts.size and can_be_served_after(game, alive)
+
+    middle = (alive + dead) / 2
+    if solve(replay(copy game.puzzle.start, game.tilts[..middle])) is none {
+      dead = middle
+    } else {
+      alive = middle
     }
   }
 
-  // Every puzzle can be solved from its start.
-  :go_back(made)
+  :go_back(game.tilts.size - alive)
 }
 
 spec fn can_be_served_after(game: Game, made: Int) -> Bool {

@@ -1,3 +1,4 @@
+import ./kept
 import ./menu
 
 type Place = Int where 0 <= it < 24
@@ -28,4 +29,10 @@ test "following the hints serves any tray, however it has been mishandled" (
   }
 
   expect game.outcome() == :served and advise(game) is none
+}
+
+test "a hint is quick even after a hundred thousand kept tilts" {
+  set_time_limit(120s)
+  game = kept.game_from(menu.orders[1].puzzle, "up left up" + " down up".repeat(50_000))
+  expect advise(game) == :go_back(100_003)
 }
