@@ -102,7 +102,15 @@ that moves or knocks a bottle. Every turn that a game plays is proved to satisfy
 - There's a hint for every tray that isn't yet served. A hinted tilt begins a way to serve it in the
   number of tilts that's promised, and going back as far as a hint says leads to a tray that can be
   served. That a hint finds a way whenever there is one, and the shortest, is only tested. Undo
-  itself remembers only the last 1,000 steps.
+  itself remembers only 1,000 steps more than the tilts that a tray came back with.
+- Whatever is kept for a tray, it comes back as the same puzzle, and as just what its counted tilts
+  make of the start. Those are all of the tilts that were read, or none, and they never serve it.
+  Any game that was left unserved comes back exactly from its tilts. Writing them as text, reading
+  them, and when they're saved are only tested.
+- Setting out a tray and following an address save nothing, so they can't change a score.
+- No address names a tray or a surprise outside its range, or a special from before 2000 or after
+  the day after the date that it's given as today. Which tray it names, that good addresses are
+  accepted, and finding the player's date are only tested.
 - Recording a score never loses or worsens one, or touches another tray's. When it's recorded, and
   saving it, are only tested.
 
@@ -126,16 +134,18 @@ has played those same turns itself.
 - Tags can be read where they're crowded: nothing is painted over one, it has the right digit, and
   in a preview its bottle's number is beside it. The test reads the digits from the canvas, by
   comparing them with the bottles' labels.
-- The page: keys, buttons, drags, touches, undo, the ticket's figures, stars, saved scores, the fit
-  in windows from 320 pixels wide, and sample pixels of the canvas. When each sound is due is
-  tested, but nobody has listened to them.
+- The page: keys, buttons, drags, touches, previews, undo, the ticket's figures, stars, saved
+  scores, kept trays, two tabs, Back and Forward, Copy link, the fit in windows from 320 pixels
+  wide, and sample pixels of the canvas. When each sound is due is tested, but nobody has listened
+  to them.
 
 ## The code
 
 In site/src, rules/ has the rules, the search and the inventor, with no vars or views. menu.stet has
 the trays, as diagrams. play.stet holds the game, which changes at once, and show.stet lets the
-screen catch up by way of playback.stet. paint/ draws the canvas, and app.stet puts the page
-together.
+screen catch up by way of playback.stet. kept.stet has the rules for coming back to a tray, and
+progress.stet does the saving. address.stet reads and writes addresses. paint/ draws the canvas, and
+app.stet puts the page together.
 
 Of Stet's own parts, it uses the look, icons, dialog, shortcuts, extra/undo and extra/gestures. It
 leaves toasts, because a message has to stay under the tray until the next tilt, and tooltips,

@@ -13,6 +13,9 @@ pub fn text_of(game: Game) -> Text {
 pub fn game_from(puzzle: Puzzle, text: Str) -> Game {
   claim result.puzzle == puzzle
 
+  // Nothing that's kept can hand the player a win.
+  claim result.tilts.is_empty() or not result.tray.is_served()
+
   resume(puzzle, tilts_in(text) else [])
 }
 
@@ -25,9 +28,6 @@ fn tilts_in(text: Str) -> List<Direction>? {
 fn resume(puzzle: Puzzle, tilts: [Direction]) -> Game {
   claim result.puzzle == puzzle
   claim result.tilts == tilts or result.tilts.is_empty()
-
-  // Kept tilts can't hand the player a win.
-  claim result.tilts.is_empty() or not result.tray.is_served()
 
   if Game.after(puzzle, tilts) is some(game) and game.outcome() != :served { return game }
   Game(puzzle)

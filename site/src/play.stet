@@ -80,7 +80,7 @@ fn pick(next: Address) {
 
 // Brings a tray out as it was left.
 fn set_out(next: Address) {
-  // Nor does coming back by any other way.
+  // However the player comes back, that's no change for the browser to keep.
   claim never uses Storage.set
 
   @address = next
