@@ -30,6 +30,7 @@ pub fn advise(game: Game) -> Advice? {
   // this one began, which is quick however many tilts were kept.
   var alive = 0, dead = game.tilts.size
   while dead - alive > 1 {
+    // The tray can be served after `alive` tilts, so it's always safe to go back that far.
     invariant 0 <= alive <= dead <= game.tilts.size and can_be_served_after(game, alive)
 
     middle = (alive + dead) / 2

@@ -82,3 +82,13 @@ test "today and tomorrow are the player's own, and move on at midnight" with tes
   tab.click("Today's special")
   expect title(tab) == "Special of 2027-03-01" and heading(tab) == "Today's special"
 }
+
+test "the first and last addresses open, and so does the slowest surprise to make" with test_tabs {
+  set_time_limit(120s)
+  tab = open_game("/?special=2000-01-01")
+  expect title(tab) == "Special of 2000-01-01"
+  for number in [1, 40_645, 99_999] {
+    tab.visit("/?surprise={number}")
+    expect title(tab) == "Surprise No. {number}"
+  }
+}
