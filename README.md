@@ -9,7 +9,8 @@ let go, or use the arrow keys or buttons. Holding a drag, pointing at a button, 
 arrow previews the tilt. Z undoes, Y redoes, R restarts, H gives a hint, M opens the menu and ?
 shows the rules. A restart can be undone, and so can choosing the tray that's already out, which
 restarts it. Par earns three stars, and up to two tilts more earns two. Best scores and half-played
-trays are kept in the browser, and each tray has an address to share.
+trays are kept in the browser, and each tray has an address to share. Players can also make a tray
+of their own, and send it to a friend.
 
     stet run --watch    # serves it at http://127.0.0.1:8080
     stet prove
@@ -55,9 +56,13 @@ The brief left the details open, and these are the ones that were chosen.
 - `?tray=17` is a tray on the menu, from 1 to 24. `?surprise=7` is a surprise, from 1 to 99999.
   `?special=2027-02-14` is a day's special, from 2000-01-01 up to the player's tomorrow. It's headed
   "Today's special" while it's that day for the player, and otherwise "Daily special".
+- `?own=4x4-C4u0C2-gA1-gD2-sB3` is a homemade tray: columns by rows, each bottle in number order
+  (square, cap as u, r, d or l, fizz, and any coaster's square), then glasses, then syrup. Those last
+  are written in reading order, but may come anywhere after the size. It's a bad value if it's
+  malformed, has a part twice, breaks a limit or gets no par.
 - The plain address opens the last of the 24 that was chosen, from the menu or by Next tray.
   Following a link, Back and Forward don't count as choosing.
-- A bad value, or more than one of the three (or one of them twice), opens what the plain address
+- A bad value, or more than one of the four (or one of them twice), opens what the plain address
   would, and says "There's no such tray." Anything else in an address is ignored. No address, and
   nothing that's saved, can break the page or set out a tray that has no solution.
 - Choosing another tray adds its address to the browser's history. A plain or bad address is
@@ -71,6 +76,38 @@ The brief left the details open, and these are the ones that were chosen.
   calls off a drag. If a turn is playing out, the preview waits for its end.
 - It stays until another preview replaces it, or until Escape, a tilt, undo, redo, restart, another
   tray or a dialog. Those keys end it even when they have nothing else to do.
+
+## Making a tray
+
+- In the menu, Make a tray opens the draft, and Edit a copy first replaces it with the start of the
+  tray that's out. The first draft is a bare 5 by 5. Editing never changes a game or a score.
+- A tray has 3 to 6 columns and rows, and up to six sealed bottles, with fizz from 0 to 4. Up to
+  three have a coaster, and in number order those are cherry, blueberry and lime. A glass shares its
+  square with nothing, and nor do two bottles, two coasters or two lots of syrup share one. An edit
+  that breaks a limit is refused, with the reason.
+- A new bottle takes the next number, with its cap up and no fizz. Two bottles can swap numbers, each
+  keeping its coaster. Removing a bottle removes its coaster and closes the gap in the numbers.
+  Shrinking removes what falls off the right or bottom.
+- The browser keeps one draft for all of its tabs. Every edit can be undone and redone, even Edit a
+  copy, until the page is reloaded or another tab changes the draft.
+- After each edit the verdict is the first of these that applies: "Give a bottle a coaster.", "It's
+  served already.", "Par 3." (with "It needs no eruption." if a way that short has none), "It can't be
+  served." and "It's too tangled to check." A slow check says "Checking…", and holds up no edit. Play
+  it and Copy link work only while the draft has a par.
+- **The check's limit.** It tries all that one tilt can do, then all that two can, and so on. It
+  always goes as far as 8 tilts. After that it gives up once it has met more than 20,000 different
+  positions, which it counts before each further tilt. Time plays no part.
+
+## Homemade trays
+
+- One plays like any other. Its Best and kept tilts belong to that exact layout, even if it copies a
+  tray on the menu, and its stars don't count toward the 72. Next tray leads to a surprise.
+- A hint has the check's limit. If it gives up, it says "I can't see a way from here.", and how many
+  tilts to undo to reach a way that it can see. "There's no way" is said only when that's certain.
+- Your trays, in the menu, lists each one that was opened by Play it or given a counted tilt. The one
+  that joined the list last comes first, and playing one again doesn't move it. Remove keeps its
+  score and its kept tilts, and another tilt or Play it lists it again.
+- Play it is like choosing from the menu, so it restarts a tray that's already out.
 
 ## What's proved
 
