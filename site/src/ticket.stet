@@ -1,7 +1,7 @@
 // The waiter's ticket, which has the order, the score and the buttons.
 import icons { Icon }
 import ./calendar
-import ./flavor { flavor_of }
+import ./flavor { Flavor, flavor_of }
 import ./hint
 import ./link
 import ./play
@@ -22,7 +22,7 @@ pub view Ticket() {
     </hgroup>
     <p class="tip">{play.order.tip}</p>
     <ul aria-label="Bottles">
-      for i, bottle in show.bottles key i { <Line index={i} bottle={bottle}/> }
+      for i, bottle in show.bottles key i { <Line index={i} bottle={bottle} flavor={flavor_of(i, show.bottles)}/> }
     </ul>
     <dl>
       <div><dt>"Tilts"</dt><dd id="tilts">{play.game.tilts.size}</dd></div>
@@ -51,12 +51,10 @@ pub view Ticket() {
   </aside>
 }
 
-view Line(index: Int, bottle: Bottle) {
-  live flavor = flavor_of(index, bottle)
-
+view Line(index: Int, bottle: Bottle, flavor: Flavor) {
   <li class.spent={not bottle.is_sealed}>
-    <span class="number-dot" style.background-color={@flavor.color}>{index + 1}</span>
-    <span class="flavor">{@flavor.label}</span>
+    <span class="number-dot" style.background-color={flavor.color}>{index + 1}</span>
+    <span class="flavor">{flavor.label}</span>
     if bottle.is_parked() { <span class="parked">"on coaster"</span> }
     <span class="fizz">{words.of_fizz(bottle)}</span>
   </li>

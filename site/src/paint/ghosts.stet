@@ -24,7 +24,7 @@ pub fn paint_preview(pen: Pen, now: [Bottle], preview: Preview) {
 
   paint_warnings(pen, preview.queue, preview.bottles, places)
   for i, ghost in preview.bottles {
-    paint_label(pen, i, ghost, places[i])
+    paint_label(pen, i, ghost, flavor_of(i, now), places[i])
     gain = ghost.fizz - now[i].fizz
     if gain > 0 {
       shout(pen, "+{gain}", Point { x: places[i].x + 30.0, y: places[i].y - 30.0 }, 26.0)
@@ -35,7 +35,7 @@ pub fn paint_preview(pen: Pen, now: [Bottle], preview: Preview) {
 }
 
 fn paint_ghost(pen: Pen, index: Int, ghost: Bottle, from: Point, preview: Preview) {
-  flavor = flavor_of(index, ghost)
+  flavor = flavor_of(index, preview.bottles)
   to = center(ghost.cell)
   (start, end) = (from.moved(preview.direction, 48.0), to.moved(preview.direction, -44.0))
   pen.save()

@@ -26,7 +26,7 @@ pub fn paint_picture(pen: Pen, playback: Playback, time: F64, clock: F64) {
   bottles = playback.bottles_at(time)
   places = List.filled_by(bottles.size, i => place_of(playback, i, bottles[i], time))
   paint_ground(pen, floor, bottles, playback.syrup_at(time))
-  for i, bottle in bottles { paint_bottle(pen, i, bottle, places[i], clock) }
+  for i, bottle in bottles { paint_bottle(pen, i, bottle, flavor_of(i, bottles), places[i], clock) }
   for i, bottle in bottles { paint_gauge(pen, bottle, places[i]) }
   for index in 0..playback.moves.size { paint_knock(pen, playback, index, time) }
   for blast in playback.blasts { paint_blast(pen, blast.shot, time) }
@@ -57,12 +57,12 @@ fn recoil(move: Move, bottle: Bottle, time: F64) -> F64 {
 fn paint_ground(pen: Pen, floor: Floor, bottles: [Bottle], syrup: [Cell]) {
   paint_tray(pen, floor)
   for i, bottle in bottles {
-    if bottle.coaster is some(cell) { paint_coaster(pen, cell, flavor_of(i, bottle)) }
+    if bottle.coaster is some(cell) { paint_coaster(pen, cell, flavor_of(i, bottles)) }
   }
 
   paint_syrup(pen, syrup)
   for i, bottle in bottles {
-    if bottle.coaster is some(cell) { paint_coaster_mark(pen, cell, flavor_of(i, bottle), i + 1) }
+    if bottle.coaster is some(cell) { paint_coaster_mark(pen, cell, flavor_of(i, bottles), i + 1) }
   }
 
   for cell in floor.glasses { paint_glass(pen, cell) }

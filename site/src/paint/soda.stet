@@ -1,12 +1,11 @@
 // Paints a bottle. Its shape is drawn round the origin with the cap to the right, and then turned.
 import browser
-import ../flavor { Flavor, flavor_of }
+import ../flavor { Flavor }
 import ../rules/bottle { Bottle, full }
 import ./pen { Pen, Point, angle, cream, disc, ink, outline, ring, scatter, slab, write }
 
 // `clock` is in seconds, and keeps the bubbles moving.
-pub fn paint_bottle(pen: Pen, index: Int, bottle: Bottle, at: Point, clock: F64) {
-  flavor = flavor_of(index, bottle)
+pub fn paint_bottle(pen: Pen, index: Int, bottle: Bottle, flavor: Flavor, at: Point, clock: F64) {
   turn = angle(bottle.cap) + tremble(bottle, clock + F64(index))
   paint_shadow(pen, bottle, at, turn)
   pen.save()
@@ -22,7 +21,7 @@ pub fn paint_bottle(pen: Pen, index: Int, bottle: Bottle, at: Point, clock: F64)
 
   slab(pen, -36.0, -19.0, 42.0, 4.5, 2.2, "rgb(255 255 255 / 0.55)")
   pen.restore()
-  paint_label(pen, index, bottle, at)
+  paint_label(pen, index, bottle, flavor, at)
 }
 
 // A bottle that's one knock from full shivers, and a full one rattles.
@@ -99,9 +98,9 @@ fn paint_cap(pen: Pen, flavor: Flavor) {
 }
 
 // The number stays upright, whichever way the bottle lies.
-pub fn paint_label(pen: Pen, index: Int, bottle: Bottle, middle: Point) {
+pub fn paint_label(pen: Pen, index: Int, bottle: Bottle, flavor: Flavor, middle: Point) {
   at = middle.moved(bottle.cap, -15.0)
-  color = if bottle.is_sealed { flavor_of(index, bottle).dark } else { "#6d8f80" }
+  color = if bottle.is_sealed { flavor.dark } else { "#6d8f80" }
   disc(pen, at.x, at.y, 14.0, cream)
   ring(pen, at.x, at.y, 14.0, color, 1.5)
   write(pen, "{index + 1}", at.x, at.y, 20.0, color)
