@@ -1,3 +1,4 @@
+import ./rules/check { check }
 import ./rules/helpers { fewest_tilts }
 import ./rules/search { Search, solve }
 import ./rules/turn { replay }
@@ -14,6 +15,13 @@ test "every tray's solution leaves each ordered bottle sealed on its coaster" {
 test "par is the fewest tilts that serve each tray" {
   for listed in orders {
     expect solve(listed.puzzle.start)?.size == listed.puzzle.par()
+  }
+}
+
+test "the check finds the par of each tray, and that all but the first need an eruption" {
+  for i, listed in orders {
+    :way(tilts, needs_eruption) = check(listed.puzzle.start) else panic("{listed.title} has no par")
+    expect tilts.size == listed.puzzle.par() and needs_eruption == (i > 0)
   }
 }
 

@@ -22,7 +22,9 @@ pub view Ticket() {
     </hgroup>
     <p class="tip">{play.order.tip}</p>
     <ul aria-label="Bottles">
-      for i, bottle in show.bottles key i { <Line index={i} bottle={bottle} flavor={flavor_of(i, show.bottles)}/> }
+      for i, bottle in show.bottles key i {
+        <Line index={i} bottle={bottle} flavor={flavor_of(i, show.bottles)}/>
+      }
     </ul>
     <dl>
       <div><dt>"Tilts"</dt><dd id="tilts">{play.game.tilts.size}</dd></div>

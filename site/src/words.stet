@@ -27,7 +27,9 @@ pub fn of_win(game: Game) -> Text {
 pub fn of_loss(game: Game) -> Text {
   var lost = List<Text>()
   for i, bottle in game.tray.bottles {
-    if bottle.is_ordered() and not bottle.is_sealed { lost.push(flavor_of(i, game.tray.bottles).name) }
+    if bottle.is_ordered() and not bottle.is_sealed {
+      lost.push(flavor_of(i, game.tray.bottles).name)
+    }
   }
 
   "The {lost.join(" and the ")} erupted, and the order has to arrive sealed."

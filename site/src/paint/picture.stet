@@ -26,7 +26,10 @@ pub fn paint_picture(pen: Pen, playback: Playback, time: F64, clock: F64) {
   bottles = playback.bottles_at(time)
   places = List.filled_by(bottles.size, i => place_of(playback, i, bottles[i], time))
   paint_ground(pen, floor, bottles, playback.syrup_at(time))
-  for i, bottle in bottles { paint_bottle(pen, i, bottle, flavor_of(i, bottles), places[i], clock) }
+  for i, bottle in bottles {
+    paint_bottle(pen, i, bottle, flavor_of(i, bottles), places[i], clock)
+  }
+
   for i, bottle in bottles { paint_gauge(pen, bottle, places[i]) }
   for index in 0..playback.moves.size { paint_knock(pen, playback, index, time) }
   for blast in playback.blasts { paint_blast(pen, blast.shot, time) }

@@ -10,7 +10,7 @@ pub data Route { tray: Tray, tilts: List<Direction> }
 pub type Search { start: ProofOnly<Tray>, queue: Deque<Route>, seen: Set<Text> }
   claim every route in @queue { is_true_route(@start, route) }
 
-spec fn is_true_route(start: Tray, route: Route) -> Bool {
+pub spec fn is_true_route(start: Tray, route: Route) -> Bool {
   tray_after_tilts(start, route.tilts) == some(route.tray)
 }
 

@@ -1,0 +1,188 @@
+// Finds the fewest tilts that serve any tray, or that none will, with a limit on the work.
+import ./grid { Direction }
+import ./search { Route, is_true_route }
+import ./tray { Tray }
+import ./turn { is_solution, replay, tray_after_tilts }
+
+// A check always goes as far as `tilts`. Past that, it gives up once it has met more than so many
+// positions.
+pub data Limit { tilts: Int, positions: Int }
+
+// README.md gives this. Lowering it would break links that people have already sent.
+pub const full_limit = Limit { tilts: 8, positions: 20_000 }
+
+// `needs_eruption` is false if any way that short has none, even if this one has.
+pub type Finding = way(tilts: List<Direction>, needs_eruption: Bool) | no_way | too_tangled
+
+pub fn check(start: Tray, limit: Limit = full_limit) -> Finding {
+  claim match result {
+    :way(tilts, _) => is_solution(start, tilts) and takes_at_least(start, tilts.size)
+    :no_way => cannot_be_served(start)
+    :too_tangled => takes_at_least(start, limit.tilts + 1)
+  }
+
+  claim if result is :way(tilts, needs_eruption) {
+    needs_eruption == every other: List<Direction> {
+      other.size != tilts.size or not is_sealed_solution(start, other)
+    }
+  }
+
+  var frontier = Frontier(start)
+  loop {
+    invariant frontier.start == start
+
+    served = frontier.routes.filter(route => route.tray.is_served())
+    if served.first() is some(first) {
+      return :way(first.tilts, not served.any(route => is_all_sealed(route.tray)))
+    }
+
+    if frontier.routes.is_empty() {
+      prove every tilts: List<Direction> { not is_solution(start, tilts) } by {
+        stays_within(frontier.seen, start, tilts)
+      }
+
+      return :no_way
+    }
+
+    if frontier.depth >= limit.tilts and frontier.seen.size > limit.positions {
+      return :too_tangled
+    }
+
+    frontier.advance()
+  }
+}
+
+pub spec fn takes_at_least(start: Tray, count: Int) -> Bool {
+  every tilts: List<Direction> { tilts.size >= count or not is_solution(start, tilts) }
+}
+
+pub spec fn cannot_be_served(start: Tray) -> Bool {
+  every tilts: List<Direction> { not is_solution(start, tilts) }
+}
+
+spec fn is_sealed_solution(start: Tray, tilts: [Direction]) -> Bool {
+  tray_after_tilts(start, tilts) is some(end)
+    and end.is_served()
+    and every bottle in end.bottles { bottle.is_sealed }
+}
+
+fn is_all_sealed(tray: Tray) -> Bool { tray.bottles.all(bottle => bottle.is_sealed) }
+
+// `seen` has each position within `depth` tilts, and `routes` leads to those that take all of them.
+// It compares whole trays, so unlike a Search it can be proved to miss none.
+type Frontier { start: ProofOnly<Tray>, depth: Int, seen: Set<Tray>, routes: List<Route> }
+  claim @depth >= 0 and @seen.has(@start) and takes_at_least(@start, @depth)
+  claim every route in @routes { is_true_route(@start, route) and route.tilts.size == @depth }
+  claim every tray in @seen { is_among(@routes, tray) or is_done_with(@seen, tray) }
+  claim every tilts: List<Direction> { tilts.size > @depth or ends_in(@seen, @start, tilts) }
+
+spec fn is_among(routes: [Route], tray: Tray) -> Bool {
+  any route in routes { route.tray == tray }
+}
+
+// It isn't served, and each tilt either spoils it or leads somewhere that has been seen.
+spec fn is_done_with(seen: Set<Tray>, tray: Tray) -> Bool {
+  not tray.is_served() and every direction: Direction { ends_in(seen, tray, [direction]) }
+}
+
+spec fn ends_in(seen: Set<Tray>, start: Tray, tilts: [Direction]) -> Bool {
+  if tray_after_tilts(start, tilts) is some(end) { end.is_spoiled() or seen.has(end) }
+}
+
+fn Frontier.new(start: Tray) -> Frontier {
+  routes: List<Route> = [Route { tray: start, tilts: [] }]
+  Frontier { start: proof_only(start), depth: 0, seen: Set.of([start]), routes }
+}
+
+fn Frontier.advance(edit self) {
+  proved require every route in @routes { not route.tray.is_served() }
+  claim @start == old @start and @depth == old @depth + 1
+
+  var further = List<Route>()
+  for done, route in @routes {
+    invariant every k in 0..done { is_done_with(@seen, @routes[k].tray) }
+    invariant every tray in old @seen { @seen.has(tray) }
+    invariant every tray in @seen { (old @seen).has(tray) or is_among(further, tray) }
+    invariant every next in further {
+      is_true_route(@start, next) and next.tilts.size == @depth + 1
+    }
+
+    further.append(new_routes(@start, route, edit @seen))
+  }
+
+  prove every tray in old @seen { is_done_with(@seen, tray) }
+  prove every tilts: List<Direction> {
+    tilts.size > @depth + 1 or ends_in(@seen, @start, tilts)
+  } by {
+    one_tilt_further(old @seen, @seen, @start, tilts, @depth)
+  }
+
+  @routes = further
+  @depth += 1
+}
+
+// The routes that go one tilt further, and lead somewhere that hadn't been seen.
+fn new_routes(start: ProofOnly<Tray>, route: Route, edit seen: Set<Tray>) -> List<Route> {
+  proved require is_true_route(start, route)
+  claim every direction: Direction { ends_in(seen, route.tray, [direction]) }
+  claim every tray in old seen { seen.has(tray) }
+  claim every tray in seen { (old seen).has(tray) or is_among(result, tray) }
+  claim every next in result {
+    is_true_route(start, next) and next.tilts.size == route.tilts.size + 1
+  }
+
+  var routes = List<Route>()
+  for done, direction in Direction.all {
+    invariant every k in 0..done { ends_in(seen, route.tray, [Direction.all[k]]) }
+
+    tray = replay(route.tray, [direction])
+    if tray.is_spoiled() or not seen.add(tray) { continue }
+    routes.push(Route { tray, tilts: route.tilts + [direction] })
+  }
+
+  routes
+}
+
+proof fn one_tilt_further(
+  before: Set<Tray>,
+  after: Set<Tray>,
+  start: Tray,
+  tilts: [Direction],
+  depth: Int,
+) {
+  require every tray in before { after.has(tray) and is_done_with(after, tray) }
+  require depth >= 0
+    and every shorter: List<Direction> { shorter.size > depth or ends_in(before, start, shorter) }
+  claim tilts.size > depth + 1 or ends_in(after, start, tilts)
+
+  if tilts.size == depth + 1 {
+    prove ends_in(before, start, tilts[..depth])
+    proof last_tilt(after, start, tilts)
+  } else if tilts.size <= depth {
+    prove ends_in(before, start, tilts)
+  }
+}
+
+// Once there's nowhere new to go, no series of tilts gets out of what has been seen.
+proof fn stays_within(seen: Set<Tray>, start: Tray, tilts: [Direction]) {
+  require seen.has(start) and every tray in seen { is_done_with(seen, tray) }
+  claim ends_in(seen, start, tilts)
+
+  if tilts.size > 0 {
+    stays_within(seen, start, tilts[..tilts.size - 1])
+    last_tilt(seen, start, tilts)
+  }
+}
+
+proof fn last_tilt(seen: Set<Tray>, start: Tray, tilts: [Direction]) {
+  require tilts.size > 0
+  require if tray_after_tilts(start, tilts[..tilts.size - 1]) is some(tray) {
+    tray.is_spoiled() or is_done_with(seen, tray)
+  }
+
+  claim ends_in(seen, start, tilts)
+
+  if tray_after_tilts(start, tilts[..tilts.size - 1]) is some(tray) {
+    prove tray_after_tilts(tray, [tilts[tilts.size - 1]]) == tray_after_tilts(start, tilts)
+  }
+}
