@@ -2,7 +2,6 @@
 import ./flavor { flavor_of }
 import ./game { Game }
 import ./rules/bottle { Bottle, full }
-import ./rules/grid { Cell }
 import ./rules/turn { Turn }
 
 pub const how_to_tilt = "Drag the tray and let go to tilt it, or use the arrows."
@@ -39,20 +38,18 @@ pub fn of_fizz(bottle: Bottle) -> Text {
   if bottle.is_sealed { "fizz {bottle.fizz}/{full}" } else { "empty" }
 }
 
-// The canvas in words, for someone who can't see it. Squares are named as on a map, from A1.
+// The canvas in words, for someone who can't see it.
 pub fn of_tray(game: Game) -> Text {
   tray = game.tray
   var parts: List<Text> = ["A tray of {tray.floor.columns} columns and {tray.floor.rows} rows"]
   for i, bottle in tray.bottles {
-    goal = bottle.coaster.map(cell => ", coaster at {square_name(cell)}") else ""
-    parts.push("Bottle {i + 1} at {square_name(bottle.cell)}, cap {bottle.cap.name}{goal}")
+    goal = bottle.coaster.map(cell => ", coaster at {cell.name()}") else ""
+    parts.push("Bottle {i + 1} at {bottle.cell.name()}, cap {bottle.cap.name}{goal}")
   }
 
   for (name, cells) in [("Glasses", tray.floor.glasses), ("Syrup", tray.syrup)] {
-    if not cells.is_empty() { parts.push("{name} at {cells.map(square_name).join(", ")}") }
+    if not cells.is_empty() { parts.push("{name} at {cells.map(it => it.name()).join(", ")}") }
   }
 
   parts.join(". ") + "."
 }
-
-fn square_name(cell: Cell) -> Text { "{Char(u8('A' + cell.column))}{cell.row + 1}" }

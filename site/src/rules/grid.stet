@@ -17,6 +17,9 @@ pub table opposite(direction: Direction) -> Direction {
 // Columns count from the left and rows from the top, both from 0.
 pub data Cell { column: Int, row: Int }
 
+// Squares are named as on a map, from A1.
+pub fn Cell.name(self) -> Text { "{Char(u8('A' + @column))}{@row + 1}" }
+
 pub fn Cell.moved(self, direction: Direction, squares: Int = 1) -> Cell {
   match direction {
     :up => Cell { column: @column, row: @row - squares }

@@ -2,6 +2,7 @@ import random
 import ./bottle { Bottle }
 import ./diagram
 import ./grid { Cell, Direction }
+import ./layout { Layout, Plan }
 import ./tray { Floor, Tray }
 import ./turn { replay }
 
@@ -44,6 +45,27 @@ pub fn crowded_tray(seed: u32) -> Tray {
 
   floor = Floor { columns: 5, rows: 4, glasses: cells[8..8 + dice.below(4)] }
   Tray.of(floor, bottles, syrup: cells[12..12 + dice.below(3)]) else panic("no room")
+}
+
+// Any layout at all, including those whose bottles, coasters and syrup lie on one another.
+pub fn random_layout(seed: u32) -> Layout {
+  var dice = random.new(seed)
+  (columns, rows) = (3 + dice.below(4), 3 + dice.below(4))
+  var cells = List.filled_by(columns * rows, i => Cell { column: i % columns, row: i / columns })
+  dice.shuffle(edit cells)
+  var plan = Plan { columns, rows, glasses: cells.split_off(cells.size - dice.below(4)) }
+  for cell in cells[..dice.below(7)] {
+    plan.bottles.push(Bottle { cell, cap: Direction.all[dice.below(4)], fizz: dice.below(5) })
+  }
+
+  dice.shuffle(edit cells)
+  for cell in cells[..min(plan.bottles.size, dice.below(4))] {
+    plan.bottles[dice.below(plan.bottles.size)].coaster = cell
+  }
+
+  dice.shuffle(edit cells)
+  plan.syrup = cells[..dice.below(cells.size + 1)]
+  Layout.of(plan) catch refusal { panic("{refusal.reason}") }
 }
 
 // The fewest tilts that serve a tray, if `most` are enough. It tries every series of tilts, and
