@@ -48,7 +48,9 @@ pub fn of_tray(game: Game) -> Text {
   }
 
   for (name, cells) in [("Glasses", tray.floor.glasses), ("Syrup", tray.syrup)] {
-    if not cells.is_empty() { parts.push("{name} at {cells.map(it => it.name()).join(", ")}") }
+    if not cells.is_empty() {
+      parts.push("{name} at {cells.map(it => it.name()).join(", ")}")
+    }
   }
 
   parts.join(". ") + "."

@@ -90,6 +90,9 @@ pub fn Layout.of(plan: Plan) -> Layout fails Refusal {
   Layout { tray: tray else panic("each bottle has room") }
 }
 
+// Making a layout again changes nothing, not even the order of its glasses or syrup.
+pub proof fn is_its_own_plan(layout: Layout) { claim Layout.of(Plan.of(layout.tray)) == layout }
+
 // The tray has just what the plan has, on the same squares.
 pub spec fn follows(tray: Tray, plan: Plan) -> Bool {
   (tray.floor.columns == plan.columns and tray.floor.rows == plan.rows)
@@ -145,6 +148,7 @@ fn has_shared_coaster(bottles: [Bottle]) -> Bool {
 fn in_reading_order(cells: [Cell]) -> List<Cell> {
   proved require are_distinct(cells)
   claim is_in_reading_order(result)
+  claim if is_in_reading_order(cells) { result == cells }
   claim every cell: Cell { result.has(cell) == cells.has(cell) }
 
   cells.sorted_by(cell => (cell.row, cell.column))
