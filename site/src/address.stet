@@ -1,7 +1,9 @@
 // Which tray an address asks for, and the address of each tray.
 import time { Date }
 import url { Param }
+import ./homemade { Homemade }
 import ./menu { Order }
+import ./rules/code
 import ./specials
 
 pub const surprise_count = 99_999
@@ -10,7 +12,7 @@ const first_special = Date { year: 2000, month: 1, day: 1 }
 pub type TrayNumber = Int where 1 <= it <= menu.orders.size
 pub type SurpriseNumber = Int where 1 <= it <= surprise_count
 
-pub type Address = tray(TrayNumber) | surprise(SurpriseNumber) | special(Date)
+pub type Address = tray(TrayNumber) | surprise(SurpriseNumber) | special(Date) | own(Homemade)
 
 pub type Request = plain | named(Address) | bad
 
@@ -23,6 +25,7 @@ pub fn Address.order(self) -> Order {
     :tray(number) => menu.orders[number - 1]
     :surprise(number) => specials.surprise(number)
     :special(date) => specials.of_the_day(date)
+    :own(made) => made.order()
   }
 }
 
@@ -31,6 +34,7 @@ pub fn Address.href(self) -> Href {
     :tray(number) => "?tray={number}"
     :surprise(number) => "?surprise={number}"
     :special(date) => "?special={date}"
+    :own(made) => "?own={code.of(made.layout)}"
   }
 }
 
@@ -42,7 +46,7 @@ pub fn request_in(link: Str, today: Date) -> Request {
   }
 
   query = link.cut('#').0.cut('?').1 else ""
-  match url.parse_query(query).filter(it => it.name is "tray" | "surprise" | "special") {
+  match url.parse_query(query).filter(it => it.name is "tray" | "surprise" | "special" | "own") {
     [] => :plain
     [only] => if address_in(only, today) is some(address) { :named(address) } else { :bad }
     else => :bad
@@ -53,6 +57,7 @@ fn address_in(param: Param, today: Date) -> Address? {
   match param.name {
     "tray" => :tray(try TrayNumber.of(try param.value.parse_digits(10)))
     "surprise" => :surprise(try SurpriseNumber.of(try param.value.parse_digits(10)))
+    "own" => :own(try Homemade.of(try code.read(param.value)))
     else => {
       date = try Date.parse(param.value)
       if date < first_special or date.day_number() > today.day_number() + 1 { return none }

@@ -1,3 +1,10 @@
+import ./homemade { judge }
+import ./rules/check { Limit }
+import ./rules/grid { Direction }
+import ./rules/helpers { random_layout }
+import ./rules/layout { Layout, Plan }
+import ./rules/turn { replay }
+
 const today = Date { year: 2027, month: 3, day: 1 }
 
 fn title_at(link: Str) -> Text? {
@@ -52,6 +59,21 @@ test "every tray's address leads back to it" {
   }
 }
 
+test "a homemade tray's address leads back to it" (seed: u32, tilts: [Direction; 2]) {
+  set_time_limit(120s)
+
+  // The one coaster goes where two tilts leave its bottle, so that most of these have a par.
+  tray = random_layout(seed).tray
+  var plan = Plan.of(tray)
+  for edit bottle in plan.bottles { bottle.coaster = none }
+  if edit plan.bottles.last() is some(last) {
+    last.coaster = replay(copy tray, tilts).bottles.last()?.cell
+  }
+
+  :par(made, _) = judge(Layout.of(plan), limit: Limit { tilts: 2, positions: 0 }) else return
+  expect request_in("/{Address.own(made).href()}", today) == :named(:own(made))
+}
+
 test "no text in an address causes a panic" (start: Text, value: Text, day: Date) {
-  _ = request_in("{start}?{each("tray", "surprise", "special")}={value}", day)
+  _ = request_in("{start}?{each("tray", "surprise", "special", "own")}={value}", day)
 }

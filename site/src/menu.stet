@@ -4,8 +4,16 @@ import ./rules/diagram
 import ./rules/grid { Direction }
 import ./rules/puzzle { Puzzle }
 
-// Saved scores are filed under the title, so renaming an order forgets its score.
-pub data Order { key title: Text, heading: Text = "", tip: Text, puzzle: Puzzle }
+pub data Order {
+  key title: Text,
+  heading: Text = "",
+  tip: Text,
+  puzzle: Puzzle,
+  code: Text? = none,  // Homemade trays share a title, so each goes by its layout's code.
+}
+
+// Scores and tilts are saved under this, so renaming an order forgets its score.
+pub fn Order.filed_as(self) -> Text { @code else @title }
 
 pub data Shift { key name: Text, orders: List<Order> }
 

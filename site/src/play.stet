@@ -22,7 +22,7 @@ pub var notice: Text = words.how_to_tilt
 // What's said in place of the usual message, for as long as the tray has this outcome.
 pub var last_remark: (Text, Outcome)? = none
 
-// A score is filed under the order's title, so the game has to be that order's.
+// A score is filed under the order's name, so the game has to be that order's.
 tested claim @game.puzzle == @order.puzzle
 
 // However a turn is cut short or undone, the screen is on its way to the game's own tray.

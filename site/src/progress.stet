@@ -9,11 +9,11 @@ live saved = storage.slot("do-not-shake.scores", Scores {})
 
 pub live total_stars = menu.orders.sum(order => stars(order))
 
-pub fn best(order: Order) -> Int? { @saved.value.best.get(order.title) }
+pub fn best(order: Order) -> Int? { @saved.value.best.get(order.filed_as()) }
 
 pub fn stars(order: Order) -> Int { best(order).map(tilts => order.puzzle.stars(tilts)) else 0 }
 
-pub fn record(order: Order, tilts: Int) { @saved.change(it => it.record(order.title, tilts)) }
+pub fn record(order: Order, tilts: Int) { @saved.change(it => it.record(order.filed_as(), tilts)) }
 
 pub fn remember(order: Order) { @saved.change(it => it.last_opened = copy order.title) }
 
@@ -22,7 +22,7 @@ pub fn last_opened() -> Order? {
 }
 
 // Each tray has a key of its own, so that tabs on different trays can't undo each other's saves.
-fn tilts_key(order: Order) -> Text { "do-not-shake.tilts/{order.title}" }
+fn tilts_key(order: Order) -> Text { "do-not-shake.tilts/{order.filed_as()}" }
 
 pub fn keep(order: Order, game: Game) {
   text = kept.text_of(game)

@@ -1,7 +1,7 @@
 import json { Json }
 
-// What's saved between visits: the fewest tilts for each tray by its title, and the last one
-// opened.
+// What's saved between visits: the fewest tilts for each tray by its title or its code, and the
+// last one opened.
 pub data Scores { best: Map<Text, Int> = Map(), last_opened: Text = "" }
 Scores is Json
 

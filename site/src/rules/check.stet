@@ -22,9 +22,7 @@ pub fn check(start: Tray, limit: Limit = full_limit) -> Finding {
   }
 
   claim if result is :way(tilts, needs_eruption) {
-    needs_eruption == every other: List<Direction> {
-      other.size != tilts.size or not is_sealed_solution(start, other)
-    }
+    needs_eruption != has_sealed_way(start, tilts.size)
   }
 
   var frontier = Frontier(start)
@@ -58,6 +56,11 @@ pub spec fn takes_at_least(start: Tray, count: Int) -> Bool {
 
 pub spec fn cannot_be_served(start: Tray) -> Bool {
   every tilts: List<Direction> { not is_solution(start, tilts) }
+}
+
+// Whether some way of just so many tilts leaves every bottle sealed, even the spares.
+pub spec fn has_sealed_way(start: Tray, count: Int) -> Bool {
+  any tilts: List<Direction> { tilts.size == count and is_sealed_solution(start, tilts) }
 }
 
 spec fn is_sealed_solution(start: Tray, tilts: [Direction]) -> Bool {
