@@ -1,13 +1,20 @@
 // What to tell a player who asks for a hint.
 import ./game { Game }
+import ./rules/check { Finding, cannot_be_served, check, takes_at_least }
 import ./rules/grid { Direction }
-import ./rules/search { solve }
 import ./rules/turn { is_solution, replay, tray_after_tilts }
 
-pub type Advice = tilt(direction: Direction, remaining: Int) | go_back(tilts: Int)
+// With `go_back`, there's certainly no way from here. With `out_of_sight`, the check gave up.
+pub type Advice =
+  | tilt(direction: Direction, remaining: Int)
+  | go_back(tilts: Int)
+  | out_of_sight(tilts: Int)
 
-// The first tilt of a shortest way from here, or else the fewest tilts to undo for there to be one.
-// It's none once the tray has been served.
+// A tangled position is slow to check, so a hint looks behind only this many in a row.
+const most_tangled = 16
+
+// The first tilt of a shortest way from here, or else the tilts to undo for there to be one in
+// sight. It's none once the tray has been served.
 pub fn advise(game: Game) -> Advice? {
   // A player who still has a tray to serve is never left without an answer.
   claim if result is none { game.tray.is_served() }
@@ -19,29 +26,52 @@ pub fn advise(game: Game) -> Advice? {
     }
   }
 
+  // No way is shorter than that, and none of up to eight tilts is ever missed.
+  claim if result is some(:tilt(_, remaining)) { takes_at_least(game.tray, remaining) }
+  claim if result is some(:out_of_sight(_)) { takes_at_least(game.tray, 9) }
+
+  // A player is never told that there's no way when there is one.
+  claim if result is some(:go_back(_)) { cannot_be_served(game.tray) }
+
   // Undoing as many tilts as are advised leads to a tray that can be served.
-  claim if result is some(:go_back(back)) {
+  claim if result is some(:go_back(back) | :out_of_sight(back)) {
     0 <= back <= game.tilts.size and can_be_served_after(game, game.tilts.size - back)
   }
 
-  if solve(game.tray) is some(tilts) { return :tilt(try tilts.first(), tilts.size) }
+  match check(game.tray) {
+    :way(tilts, _) => :tilt(try tilts.first(), tilts.size)
+    :no_way => :go_back(game.tilts.size - last_in_sight(game))
+    :too_tangled => :out_of_sight(game.tilts.size - last_in_sight(game))
+  }
+}
+
+// How many of the game's tilts can stand, for there to be a way that the check finds.
+fn last_in_sight(game: Game) -> Int {
+  claim 0 <= result <= game.tilts.size and can_be_served_after(game, result)
 
   // Every puzzle can be solved from its start, and a dead end stays dead. So halving finds where
   // this one began, which is quick however many tilts were kept.
-  var alive = 0, dead = game.tilts.size
-  while dead - alive > 1 {
+  var alive = 0, unsure = 0, dead = game.tilts.size
+  while dead - unsure > 1 {
     // The tray can be served after `alive` tilts, so it's always safe to go back that far.
-    invariant 0 <= alive <= dead <= game.tilts.size and can_be_served_after(game, alive)
+    invariant 0 <= alive <= unsure <= dead <= game.tilts.size and can_be_served_after(game, alive)
 
-    middle = (alive + dead) / 2
-    if solve(replay(copy game.puzzle.start, game.tilts[..middle])) is none {
-      dead = middle
-    } else {
-      alive = middle
-    }
+    middle = (unsure + dead) / 2
+    finding = check_after(game, middle)
+    if finding is :way(_, _) { alive = middle }
+    if finding is :no_way { dead = middle } else { unsure = middle }
   }
 
-  :go_back(game.tilts.size - alive)
+  // A tangle can clear again, so halving could miss a way that lies between two tangled positions.
+  for made in reverse max(alive + 1, dead - most_tangled)..dead {
+    if check_after(game, made) is :way(_, _) { return made }
+  }
+
+  alive
+}
+
+fn check_after(game: Game, made: Int) -> Finding {
+  check(replay(copy game.puzzle.start, game.tilts[..made]))
 }
 
 spec fn can_be_served_after(game: Game, made: Int) -> Bool {

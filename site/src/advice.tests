@@ -1,5 +1,8 @@
+import ./homemade { Homemade }
 import ./kept
 import ./menu
+import ./rules/code
+import ./rules/helpers { solve }
 
 type Place = Int where 0 <= it < 24
 
@@ -35,4 +38,19 @@ test "a hint is quick even after a hundred thousand kept tilts" {
   set_time_limit(120s)
   game = kept.game_from(menu.orders[1].puzzle, "up left up" + " down up".repeat(50_000))
   expect advise(game) == :go_back(100_003)
+}
+
+test "on a tangled tray, a hint goes back to the nearest way that it can see" {
+  set_time_limit(120s)
+  layout = code.read("6x6-F1r0C4-B5l3-B2u3-A6u0A4-B3u4-E4r4-gF2-gE3-gF4-gA5") else panic("unread")
+  made = Homemade.of(layout) else panic("it has no par")
+  for (tilts, advice) in [
+    ("right left", Advice.out_of_sight(1)),
+    ("right left up", :tilt(:up, 10)),
+    ("right left up right", :out_of_sight(1)),
+    ("left up", :out_of_sight(2)),
+    ("left right", :go_back(2)),
+  ] {
+    expect advise(kept.game_from(made.puzzle, tilts)) == advice
+  }
 }

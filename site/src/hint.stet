@@ -1,18 +1,32 @@
-import ./advice { advise }
+import worker
+import ./advice { Advice, advise }
 import ./aim
 import ./play
 
 // Says what to do next, and previews the tilt if there's one to make.
-pub fn give() {
-  if play.game.outcome() != :playing { return }
-  next = advise(play.game) else return
+pub action give() {
+  restart if running
+
+  game = copy play.game
+  if game.outcome() != :playing { return }
+  if play.address is not :own(_) { return tell(advise(game)) }
+
+  // A homemade tray may be tangled enough to take seconds, and the player needn't wait.
+  play.say("Looking for a way…")
+  advice = await worker.run(() => advise(game)) else advise(game)
+  if play.game == game { tell(advice) }
+}
+
+fn tell(advice: Advice?) {
+  next = advice else return
   match next {
     :tilt(direction, remaining) => {
-      play.say("Tilt {direction.name}. It takes {remaining.with_noun("tilt", "tilts")} from here.")
+      play.say("Tilt {direction.name}. It takes {count(remaining)} from here.")
       aim.point_at(direction)
     }
-    :go_back(tilts) => {
-      play.say("There's no way to serve it from here. Undo {tilts.with_noun("tilt", "tilts")}.")
-    }
+    :go_back(tilts) => play.say("There's no way to serve it from here. Undo {count(tilts)}.")
+    :out_of_sight(tilts) => play.say("I can't see a way from here. Undo {count(tilts)}.")
   }
 }
+
+fn count(tilts: Int) -> Text { tilts.with_noun("tilt", "tilts") }

@@ -1,5 +1,5 @@
-import test_tabs { css }
-import ./player { figure, open_game, status, tilt }
+import test_tabs { BrowserTab, becomes_true, css, wait }
+import ./player { figure, lines, open_game, status, tilt }
 
 with test_tabs
 
@@ -22,4 +22,49 @@ test "a hint says how far back a dead end began" {
   tilt(tab, "left right up")
   tab.press("h")
   expect status(tab) == "There's no way to serve it from here. Undo 2 tilts."
+}
+
+const tangled = "/?own=6x6-F1r0C4-B5l3-B2u3-A6u0A4-B3u4-E4r4-gF2-gE3-gF4-gA5"
+
+fn slow_hint(tab: BrowserTab) -> Text {
+  tab.press("h")
+  expect becomes_true(10s, () => status(tab) != "Looking for a way…")
+  status(tab)
+}
+
+test "following the hints serves a homemade tray in par, and so does another way" {
+  set_time_limit(240s)
+  tab = open_game(tangled)
+  expect figure(tab, "par") == "8"
+  expect lines(tab).filter(it => not it.starts_with("fizz"))
+    == ["Cherry", "Spare", "Spare", "Blueberry", "Spare", "Spare"]
+  for left in reverse 1..=8 {
+    (way, rest) = slow_hint(tab).replace("Tilt ", "").cut('.')
+    expect rest?.starts_with(" It takes {left} tilt") == true
+    tilt(tab, way)
+  }
+
+  expect status(tab) == "Served in 8 tilts. That can't be beaten."
+  tab.press("r")
+  tilt(tab, "up up left right up up left down")
+  expect status(tab) == "Served in 8 tilts. That can't be beaten."
+}
+
+test "a hint that gives up says so, and says that there's no way only when it's certain" {
+  set_time_limit(240s)
+  tab = open_game(tangled)
+  tilt(tab, "left")
+  expect slow_hint(tab) == "I can't see a way from here. Undo 1 tilt."
+  tilt(tab, "right")
+  expect slow_hint(tab) == "There's no way to serve it from here. Undo 2 tilts."
+}
+
+test "a slow hint is dropped if the game has moved on" {
+  tab = open_game("/?own=4x4-C4u0C2-gA1-gD2")
+  tilt(tab, "left")
+  tab.press("h")
+  expect status(tab) == "Looking for a way…"
+  tab.press("z")
+  wait(1s)
+  expect status(tab) == "Undone." and tab.count(css(".aimed")) == 0
 }

@@ -1,6 +1,6 @@
 import ./rules/check { check }
-import ./rules/helpers { fewest_tilts }
-import ./rules/search { Search, solve }
+import ./rules/helpers { fewest_tilts, solve }
+import ./rules/search { Search }
 import ./rules/turn { replay }
 
 test "every tray's solution leaves each ordered bottle sealed on its coaster" {

@@ -3,6 +3,7 @@ import ./bottle { Bottle }
 import ./diagram
 import ./grid { Cell, Direction }
 import ./layout { Layout, Plan }
+import ./search { Search }
 import ./tray { Floor, Tray }
 import ./turn { replay }
 
@@ -80,6 +81,17 @@ pub fn fewest_tilts(start: Tray, most: Int) -> Int? {
         .map(way => replay(tray, [way]))
         .filter(next => next != tray and not next.is_spoiled())
     })
+  }
+
+  none
+}
+
+// The fewest tilts that serve the order, or none if it can't be served. This goes by the inventor's
+// search, and has no limit.
+pub fn solve(start: Tray) -> List<Direction>? {
+  var search = Search(start)
+  while search.next() is some(route) {
+    if route.tray.is_served() { return route.tilts }
   }
 
   none

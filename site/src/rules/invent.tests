@@ -1,5 +1,4 @@
-import ./helpers { fewest_tilts }
-import ./search { solve }
+import ./helpers { fewest_tilts, solve }
 
 test "an invented puzzle has a true par, and can't be served without an eruption" (seed: Int) {
   set_time_limit(120s)

@@ -1,7 +1,7 @@
 // A breadth-first search of all that tilting can do to a tray.
 import ./grid { Direction }
 import ./tray { Tray }
-import ./turn { is_solution, replay, tray_after_tilts }
+import ./turn { replay, tray_after_tilts }
 
 // A tray, and the shortest series of tilts that leads to it.
 pub data Route { tray: Tray, tilts: List<Direction> }
@@ -32,19 +32,6 @@ pub fn Search.next(edit self) -> Route? {
   }
 
   route
-}
-
-// The fewest tilts that serve the order, or none if it can't be served.
-pub fn solve(start: Tray) -> List<Direction>? {
-  // That they're the fewest, and that none means there's no way, is only tested.
-  claim if result is some(tilts) { is_solution(start, tilts) }
-
-  var search = Search(start)
-  while search.next() is some(route) {
-    if route.tray.is_served() { return route.tilts }
-  }
-
-  none
 }
 
 // All that can differ between two trays in one search. The order of the spills doesn't count.

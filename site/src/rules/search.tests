@@ -1,4 +1,4 @@
-import ./helpers { crowded_tray, tray_of }
+import ./helpers { crowded_tray, solve, tray_of }
 
 test "the search finds the shortest way" {
   expect solve(tray_of("1>0 . . / . . . / . . (1)"))?.size == 2
