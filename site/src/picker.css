@@ -5,7 +5,7 @@ h3 { margin: 1rem 0 0.4rem; color: #b3202e; font: italic 700 1.15rem var(--font-
 .specials button { min-height: 2.75rem; background: #0e4446; color: var(--cream); font-weight: 700; }
 .specials button:hover { background: #176063; }
 
-.cards { display: grid; grid-template-columns: repeat(6, 1fr); gap: 0.4rem; margin: 0; }
+.cards { display: grid; grid-template-columns: repeat(6, minmax(0, 1fr)); gap: 0.4rem; margin: 0; }
 
 .tray-card {
   display: flex;
@@ -21,10 +21,14 @@ h3 { margin: 1rem 0 0.4rem; color: #b3202e; font: italic 700 1.15rem var(--font-
 
 .tray-card:hover { background: #f6e9c8; }
 .tray-card[aria-current="true"] { background: #ffe9a3; }
-.thumbnail { display: grid; place-items: center; width: 100%; aspect-ratio: 1; }
-canvas { width: 100%; }
+.thumbnail { display: flex; align-items: center; justify-content: center; width: 100%; min-height: 0; aspect-ratio: 1; }
+canvas { max-width: 100%; max-height: 100%; }
 .title { flex: 1; font-size: 0.8rem; font-weight: 700; line-height: 1.2; }
 
+.yours { outline: none; }
+.yours p { grid-column: 1 / -1; margin: 0; color: #8a5a3c; font-size: 0.9rem; }
+.own { display: grid; grid-template: 1fr auto / minmax(0, 1fr); }
+
 @media (max-width: 44rem) {
-  .cards { grid-template-columns: repeat(3, 1fr); }
+  .cards { grid-template-columns: repeat(3, minmax(0, 1fr)); }
 }

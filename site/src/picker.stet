@@ -7,7 +7,9 @@ import ./paint/picture { paint_picture, span }
 import ./play
 import ./playback { Playback }
 import ./progress
+import ./rules/tray { Tray }
 import ./stars { Stars }
+import ./yours { Entry }
 
 pub view Picker(on.close) {
   fn choose(order: Order) {
@@ -41,35 +43,64 @@ pub view Picker(on.close) {
         <Icon name={icons.dices}/>"Surprise me"
       </button>
     </div>
+    <h3>"Your trays"</h3>
+    <div class="cards yours" tabindex="-1">
+      for entry in yours.entries { <OwnCard entry={entry} on.close={on.close()}/> }
+      if yours.entries.is_empty() { <p>"Homemade trays are listed here once you play them."</p> }
+    </div>
     for shift in menu.shifts {
       <h3>{shift.name}</h3>
       <div class="cards">
-        for order in shift.orders { <Card order={order} on.choose={choose(order)}/> }
+        for order in shift.orders {
+          <Card
+            title={order.title}
+            tray={order.puzzle.start}
+            stars={progress.stars(order)}
+            is_current={order.title == play.order.title}
+            on.choose={choose(order)}
+          />
+        }
       </div>
     }
   </dialog.Dialog>
 }
 
-view Card(order: Order, on.choose) {
-  live is_current = order.title == play.order.title
+view OwnCard(entry: Entry, on.close) {
+  live floor = entry.layout.tray.floor
+  live title = "{@floor.columns} by {@floor.rows}, par {entry.par}"
 
+  <div class="own" role="group" aria-label={@title}>
+    <Card
+      title={@title}
+      tray={entry.layout.tray}
+      stars={progress.stars_under(entry.code, entry.par)}
+      is_current={play.order.code == some(entry.code)}
+      on.choose={
+        play.begin_yours(entry.layout)
+        on.close()
+      }
+    />
+    <button class="ghost small" on.click={yours.remove(entry.code)}>"Remove"</button>
+  </div>
+}
+
+view Card(title: Str, tray: Tray, stars: Int, is_current: Bool, on.choose) {
   <button
     class="plain tray-card"
-    aria-current={@is_current}
-    autofocus={@is_current}
+    aria-current={is_current}
+    autofocus={is_current}
     on.click={on.choose()}
   >
     <span class="thumbnail">
-      <canvas aria-hidden="true" on.mount={paint_thumbnail(element, order)}></canvas>
+      <canvas aria-hidden="true" on.mount={paint_thumbnail(element, tray)}></canvas>
     </span>
-    <span class="title">{order.title}</span>
-    <Stars count={progress.stars(order)}/>
+    <span class="title">{title}</span>
+    <Stars count={stars}/>
   </button>
 }
 
-fn paint_thumbnail(canvas: HTMLCanvasElement, order: Order) {
+fn paint_thumbnail(canvas: HTMLCanvasElement, tray: Tray) {
   pen = canvas.get_context("2d") else return
-  tray = order.puzzle.start
   canvas.width = 240
   canvas.height = (240.0 * span(tray.floor.rows) / span(tray.floor.columns)).to_int_clamped()
   paint_picture(pen, Playback { before: tray }, 0.0, 0.0)

@@ -4,14 +4,19 @@ import extra/undo
 import ./address { Address, Request, request_in, surprise_count }
 import ./calendar { today }
 import ./game { Game, Outcome }
+import ./homemade { Homemade }
 import ./kept { UndoStep, history_of }
 import ./menu { Order }
 import ./playback { Playback }
 import ./progress
 import ./rules/grid { Direction }
+import ./rules/layout { Layout }
 import ./show
 import ./sound
 import ./words
+import ./yours
+
+const no_such_tray = "There's no such tray."
 
 pub var address = Address.tray(1)
 pub var order = menu.orders[0]
@@ -59,7 +64,7 @@ fn open(request: Request) {
 
   // The plain address may mean another tray by the time that Back returns to it.
   router.replace(@address.href())
-  if request == :bad { remark("There's no such tray.") }
+  if request == :bad { remark(no_such_tray) }
 }
 
 pub fn begin(next: Order) {
@@ -100,6 +105,16 @@ pub fn begin_special() { pick(:special(today())) }
 
 pub fn begin_surprise() { pick(:surprise(1 + Random.below(surprise_count))) }
 
+pub fn begin_homemade(made: Homemade) {
+  yours.add(made)
+  pick(:own(made))
+}
+
+// What the menu lists was read from storage, so it's checked again.
+pub fn begin_yours(layout: Layout) {
+  if Homemade.of(layout) is some(made) { begin_homemade(made) } else { remark(no_such_tray) }
+}
+
 pub fn tilt(direction: Direction) {
   if @game.outcome() != :playing { return }
   sound.wake()
@@ -108,6 +123,7 @@ pub fn tilt(direction: Direction) {
     @history.record(:to(before))
     progress.keep(@order, @game)
     if @game.outcome() == :served { progress.record(@order, @game.tilts.size) }
+    if @address is :own(made) { yours.add(made) }
     say(words.of_turn(turn))
     show.start(Playback.of(before.tray, turn))
   } else {

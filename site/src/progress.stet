@@ -3,6 +3,7 @@ import storage
 import ./game { Game }
 import ./kept
 import ./menu { Order }
+import ./rules/puzzle { stars_for }
 import ./scores { Scores }
 
 live saved = storage.slot("do-not-shake.scores", Scores {})
@@ -11,7 +12,11 @@ pub live total_stars = menu.orders.sum(order => stars(order))
 
 pub fn best(order: Order) -> Int? { @saved.value.best.get(order.filed_as()) }
 
-pub fn stars(order: Order) -> Int { best(order).map(tilts => order.puzzle.stars(tilts)) else 0 }
+pub fn stars(order: Order) -> Int { stars_under(order.filed_as(), order.puzzle.par()) }
+
+pub fn stars_under(name: Str, par: Int) -> Int {
+  @saved.value.best.get(name).map(tilts => stars_for(par, tilts)) else 0
+}
 
 pub fn record(order: Order, tilts: Int) { @saved.change(it => it.record(order.filed_as(), tilts)) }
 

@@ -17,7 +17,9 @@ pub fn Puzzle.of(start: Tray, solution: [Direction]) -> Puzzle? {
 
 pub fn Puzzle.par(self) -> Int { @solution.size }
 
+pub fn Puzzle.stars(self, tilts: Int) -> Int { stars_for(@par(), tilts) }
+
 // Three stars are for par, two for up to two tilts over it, and one for getting there at all.
-pub fn Puzzle.stars(self, tilts: Int) -> Int {
-  if tilts <= @par() { 3 } else if tilts <= @par() + 2 { 2 } else { 1 }
+pub fn stars_for(par: Int, tilts: Int) -> Int {
+  if tilts <= par { 3 } else if tilts <= par + 2 { 2 } else { 1 }
 }

@@ -1,0 +1,35 @@
+// The homemade trays that the menu lists, as this browser keeps them.
+import json { Json }
+import storage
+import ./homemade { Homemade }
+import ./rules/code
+import ./rules/layout { Layout }
+
+// Each tray's par by its code, oldest first. The par is only there to work out the stars on the
+// menu, which would be slow if it had to check every tray.
+data Listed { pars: Map<Text, u32> = Map() }
+Listed is Json
+
+pub data Entry { key code: Text, layout: Layout, par: Int }
+
+live saved = storage.slot("do-not-shake.yours", Listed {})
+
+pub live entries = newest_first(@saved.value)
+
+fn newest_first(listed: Listed) -> List<Entry> {
+  var found = List<Entry>()
+  for text, par in listed.pars {
+    if code.read(text) is some(layout) { found.push(Entry { code: text, layout, par }) }
+  }
+
+  found.reversed()
+}
+
+pub fn add(made: Homemade) {
+  (text, par) = (code.of(made.layout), u32(made.puzzle.par()))
+  if @saved.value.pars.get(text) != some(par) { @saved.change(it => it.pars[text] = par) }
+}
+
+pub fn remove(text: Str) {
+  @saved.change(it => it.pars.retain((other, _) => other != text))
+}
