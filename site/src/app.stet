@@ -1,4 +1,5 @@
 import icons { Icon }
+import ./editor/editor { Editor }
 import ./help { Help }
 import ./keys
 import ./link { BrowserCopier, Copier }
@@ -36,5 +37,6 @@ view Page() {
     </main>
     if panels.shown == some(:menu) { <Picker on.close={panels.close()}/> }
     if panels.shown == some(:help) { <Help on.close={panels.close()}/> }
+    if panels.shown == some(:editor) { <Editor on.close={panels.close()}/> }
   </div>
 }

@@ -1,6 +1,6 @@
 // Which dialog is open, if any.
 
-pub type Panel = menu | help
+pub type Panel = menu | help | editor
 
 pub var shown: Panel? = none
 

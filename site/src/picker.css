@@ -1,7 +1,7 @@
 .picker { width: 54rem; max-width: calc(100vw - 1rem); }
 h3 { margin: 1rem 0 0.4rem; color: #b3202e; font: italic 700 1.15rem var(--font-heading); }
 
-.specials { display: grid; grid-template-columns: 1fr 1fr; gap: 0.5rem; margin-top: 0.75rem; }
+.specials { display: grid; grid-template-columns: repeat(4, 1fr); gap: 0.5rem; margin-top: 0.75rem; }
 .specials button { min-height: 2.75rem; background: #0e4446; color: var(--cream); font-weight: 700; }
 .specials button:hover { background: #176063; }
 
@@ -30,5 +30,6 @@ canvas { max-width: 100%; max-height: 100%; }
 .own { display: grid; grid-template: 1fr auto / minmax(0, 1fr); }
 
 @media (max-width: 44rem) {
+  .specials { grid-template-columns: 1fr 1fr; }
   .cards { grid-template-columns: repeat(3, minmax(0, 1fr)); }
 }

@@ -2,8 +2,10 @@
 import browser
 import icons { Icon }
 import widgets/dialog
+import ./editor/draft
 import ./menu { Order }
 import ./paint/picture { paint_picture, span }
+import ./panels
 import ./play
 import ./playback { Playback }
 import ./progress
@@ -41,6 +43,15 @@ pub view Picker(on.close) {
         }
       >
         <Icon name={icons.dices}/>"Surprise me"
+      </button>
+      <button on.click={panels.open(:editor)}><Icon name={icons.pencil}/>"Make a tray"</button>
+      <button
+        on.click={
+          draft.copy_from(play.game.puzzle.start)
+          panels.open(:editor)
+        }
+      >
+        <Icon name={icons.copy_plus}/>"Edit a copy"
       </button>
     </div>
     <h3>"Your trays"</h3>

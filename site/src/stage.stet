@@ -28,7 +28,7 @@ pub view Stage() {
     >
       <canvas
         role="img"
-        aria-label={words.of_tray(play.game)}
+        aria-label={words.of_tray(play.game.tray)}
         on.mount={await animate(element)}
       ></canvas>
       if play.outcome == :served {

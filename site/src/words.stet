@@ -2,6 +2,10 @@
 import ./flavor { flavor_of }
 import ./game { Game }
 import ./rules/bottle { Bottle, full }
+import ./rules/change { Thing, things_at }
+import ./rules/grid { Cell }
+import ./rules/layout { Layout }
+import ./rules/tray { Tray }
 import ./rules/turn { Turn }
 
 pub const how_to_tilt = "Drag the tray and let go to tilt it, or use the arrows."
@@ -39,8 +43,7 @@ pub fn of_fizz(bottle: Bottle) -> Text {
 }
 
 // The canvas in words, for someone who can't see it.
-pub fn of_tray(game: Game) -> Text {
-  tray = game.tray
+pub fn of_tray(tray: Tray) -> Text {
   var parts: List<Text> = ["A tray of {tray.floor.columns} columns and {tray.floor.rows} rows"]
   for i, bottle in tray.bottles {
     goal = bottle.coaster.map(cell => ", coaster at {cell.name()}") else ""
@@ -54,4 +57,26 @@ pub fn of_tray(game: Game) -> Text {
   }
 
   parts.join(". ") + "."
+}
+
+pub fn of_thing(thing: Thing) -> Text {
+  match thing {
+    :bottle(i) => "bottle {i + 1}"
+    :coaster(i) => "coaster {i + 1}"
+    :glass(_) => "glass"
+    :syrup(_) => "syrup"
+  }
+}
+
+pub fn of_square(layout: Layout, cell: Cell) -> Text {
+  var parts: List<Text> = [cell.name()]
+  for thing in things_at(layout, cell) {
+    parts.push(of_thing(thing))
+    if thing is :bottle(i) {
+      bottle = layout.tray.bottles[i]
+      parts.push("cap {bottle.cap.name}, fizz {bottle.fizz}")
+    }
+  }
+
+  parts.join(", ")
 }

@@ -1,0 +1,63 @@
+// The draft, painted as it would be in play, with a button over each square.
+import browser
+import ../paint/floor { rim }
+import ../paint/picture { paint_picture, span }
+import ../playback { Playback }
+import ../rules/grid { Cell }
+import ../rules/tray { Tray }
+import ../words
+import ./draft
+import ./hand
+
+pub view Board() {
+  var canvas: HTMLCanvasElement? = none
+  live tray = draft.layout.tray
+  live floor = @tray.floor
+
+  task repaint {
+    restart on @canvas is none, @tray
+
+    if @canvas is some(canvas) { paint(canvas, @tray) }
+  }
+
+  <div class="board" style.--aspect={span(@floor.columns) / span(@floor.rows)}>
+    <canvas role="img" aria-label={words.of_tray(@tray)} on.mount={@canvas = element}></canvas>
+    <div
+      class="squares"
+      role="group"
+      aria-label="Squares"
+      style.--columns={@floor.columns}
+      style.inset-inline="{100.0 * rim / span(@floor.columns)}%"
+      style.inset-block="{100.0 * rim / span(@floor.rows)}%"
+    >
+      for row in 0..@floor.rows {
+        for column in 0..@floor.columns { <Square cell={Cell { column, row }}/> }
+      }
+    </div>
+  </div>
+}
+
+view Square(cell: Cell) {
+  live is_chosen = cell == hand.cell
+
+  <button
+    id="square-{cell.name()}"
+    class="plain square"
+    aria-label={words.of_square(draft.layout, cell)}
+    aria-current={@is_chosen}
+    tabindex={if @is_chosen { 0 } else { -1 }}
+    on.click={hand.press(cell)}
+  ></button>
+}
+
+// The most that the style sheet lets the tray measure either way, in CSS pixels.
+const longest = 560.0
+
+fn paint(canvas: HTMLCanvasElement, tray: Tray) {
+  pen = canvas.get_context("2d") else return
+  (across, down) = (span(tray.floor.columns), span(tray.floor.rows))
+  zoom = longest * window.device_pixel_ratio.clamp(1.0, 3.0) / max(across, down)
+  canvas.width = (across * zoom).to_int_clamped()
+  canvas.height = (down * zoom).to_int_clamped()
+  paint_picture(pen, Playback { before: tray }, 0.0, 0.0)
+}

@@ -1,0 +1,44 @@
+// The editor. It's a dialog, so the game stays as it was behind it.
+import icons { Icon }
+import widgets/dialog
+import ./bench { Bench }
+import ./board { Board }
+import ./draft
+
+const how_to_edit = "Choose a square, and then what goes on it."
+
+pub view Editor(on.close) {
+  <dialog.Dialog class="editor" aria-label="Make a tray" on.close={on.close()}>
+    <header>
+      <h2>"Make a tray"</h2>
+      <button
+        class="ghost icon"
+        aria-label="Undo"
+        disabled={not draft.history.can_undo()}
+        on.click={draft.step_back()}
+      >
+        <Icon name={icons.undo_2}/>
+      </button>
+      <button
+        class="ghost icon"
+        aria-label="Redo"
+        disabled={not draft.history.can_redo()}
+        on.click={draft.step_forward()}
+      >
+        <Icon name={icons.redo_2}/>
+      </button>
+      <button class="ghost icon" aria-label="Close" on.click={on.close()}>
+        <Icon name={icons.x}/>
+      </button>
+    </header>
+    <div class="workshop">
+      <div class="table">
+        <div class="room"><Board/></div>
+        <p id="notice" role="status" class.news={draft.notice != ""}>
+          {if draft.notice == "" { how_to_edit } else { draft.notice }}
+        </p>
+      </div>
+      <Bench/>
+    </div>
+  </dialog.Dialog>
+}
