@@ -26,34 +26,34 @@ pub view Picker(on.close) {
       <button class="ghost icon" aria-label="Close" on.click={on.close()}>
         <Icon name={icons.x}/>
       </button>
+      <div class="specials">
+        <button
+          on.click={
+            play.begin_special()
+            on.close()
+          }
+        >
+          <Icon name={icons.calendar_heart}/>"Today's special"
+        </button>
+        <button
+          on.click={
+            play.begin_surprise()
+            on.close()
+          }
+        >
+          <Icon name={icons.dices}/>"Surprise me"
+        </button>
+        <button on.click={panels.open(:editor)}><Icon name={icons.pencil}/>"Make a tray"</button>
+        <button
+          on.click={
+            draft.copy_from(play.game.puzzle.start)
+            panels.open(:editor)
+          }
+        >
+          <Icon name={icons.copy_plus}/>"Edit a copy"
+        </button>
+      </div>
     </header>
-    <div class="specials">
-      <button
-        on.click={
-          play.begin_special()
-          on.close()
-        }
-      >
-        <Icon name={icons.calendar_heart}/>"Today's special"
-      </button>
-      <button
-        on.click={
-          play.begin_surprise()
-          on.close()
-        }
-      >
-        <Icon name={icons.dices}/>"Surprise me"
-      </button>
-      <button on.click={panels.open(:editor)}><Icon name={icons.pencil}/>"Make a tray"</button>
-      <button
-        on.click={
-          draft.copy_from(play.game.puzzle.start)
-          panels.open(:editor)
-        }
-      >
-        <Icon name={icons.copy_plus}/>"Edit a copy"
-      </button>
-    </div>
     <h3>"Your trays"</h3>
     <div class="cards yours" tabindex="-1">
       for entry in yours.entries { <OwnCard entry={entry} on.close={on.close()}/> }

@@ -85,3 +85,22 @@ test "saved scores that can't be read are ignored" {
   tilt(tab, "left up right")
   expect figure(tab, "best") == "3"
 }
+
+test "the menu's top buttons stay in view as it scrolls, and cover no tray that has the focus" {
+  set_time_limit(120s)
+  (width, height) = each((1280, 800), (320, 568), (844, 390), (455, 256))
+  tab = open_game("/?tray=24")
+  tab.resize(width, height)
+  tab.click("Menu")
+  expect not tab.overflows_horizontally(css(".picker, .specials button"))
+  for _ in 0..2 {
+    top = tab.bounding_box(css(".picker > header"))
+    expect top.y >= 0.0 and top.y + top.height < F64(height) / 2.0
+    expect not tab.bounding_box(css(".tray-card:focus")).overlaps(top)
+    for _ in 0..13 { tab.press("shift+tab") }
+    tab.press("tab")
+  }
+
+  tab.click("Make a tray")
+  expect tab.is_visible(css(".editor"))
+}
