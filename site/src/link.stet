@@ -1,4 +1,5 @@
 import browser
+import ./address { Address }
 import ./play
 
 // The clipboard is behind a port, so that a test can have it refuse.
@@ -14,11 +15,15 @@ pub BrowserCopier is Copier {
   }
 }
 
-// Copies the whole address of the tray that's out, and nothing else that's in the address bar.
+// Copies the link to the tray that's out.
 pub action share() {
   restart if running
 
-  link = "{window.location.origin}{window.location.pathname}{play.address.href()}"
-  answer = await Copier.write(link)
-  play.remark(if answer is :copied { "Link copied." } else { link })
+  play.remark(await copy_address(play.address))
+}
+
+// Copies a tray's whole address, and nothing else that's in the address bar. Returns what to say.
+pub fn copy_address(address: Address) -> Text {
+  link = "{window.location.origin}{window.location.pathname}{address.href()}"
+  if await Copier.write(link) is :copied { "Link copied." } else { link }
 }

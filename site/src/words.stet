@@ -1,6 +1,7 @@
 // The sentences that tell the player what has happened.
 import ./flavor { flavor_of }
 import ./game { Game }
+import ./homemade { Verdict }
 import ./rules/bottle { Bottle, full }
 import ./rules/change { Thing, things_at }
 import ./rules/grid { Cell }
@@ -79,4 +80,15 @@ pub fn of_square(layout: Layout, cell: Cell) -> Text {
   }
 
   parts.join(", ")
+}
+
+pub fn of_verdict(verdict: Verdict) -> Text {
+  match verdict {
+    :no_order => "Give a bottle a coaster."
+    :served => "It's served already."
+    :par(made, true) => "Par {made.puzzle.par()}."
+    :par(made, false) => "Par {made.puzzle.par()}. It needs no eruption."
+    :no_way => "It can't be served."
+    :too_tangled => "It's too tangled to check."
+  }
 }

@@ -4,6 +4,7 @@ import widgets/dialog
 import ./bench { Bench }
 import ./board { Board }
 import ./draft
+import ./verdict { Judge }
 
 const how_to_edit = "Choose a square, and then what goes on it."
 
@@ -31,6 +32,7 @@ pub view Editor(on.close) {
         <Icon name={icons.x}/>
       </button>
     </header>
+    <Judge on.play={on.close()}/>
     <div class="workshop">
       <div class="table">
         <div class="room"><Board/></div>

@@ -43,7 +43,10 @@ pub fn shown(tab: BrowserTab) -> Text {
   tab.attribute(css(".board canvas"), "aria-label") else panic("the canvas has no label")
 }
 
+pub fn verdict(tab: BrowserTab) -> Text { tab.texts(css("#verdict")).join("") }
+
 pub fn notice(tab: BrowserTab) -> Text { tab.texts(css("#notice")).join("") }
 
 pub const undo = css(".editor [aria-label=Undo]")
 pub const redo = css(".editor [aria-label=Redo]")
+pub const copy_link = css(".editor button", text: "Copy link")
