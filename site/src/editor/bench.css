@@ -13,6 +13,10 @@ h3 { margin: 0 auto 0 0; color: #b3202e; font: italic 700 1.05rem var(--font-hea
 h3::first-letter { text-transform: uppercase; }
 
 button { min-width: 0; min-height: 2.4rem; padding: 0; background: #f3e4c0; font-weight: 600; }
+button[aria-pressed="true"], button[aria-pressed="true"]:hover { background: #0e4446; color: var(--cream); }
+.cap-right :global(svg) { rotate: 90deg; }
+.cap-down :global(svg) { rotate: 180deg; }
+.cap-left :global(svg) { rotate: 270deg; }
 
 @media (hover: hover) {
   button:hover { background: #ecd6a2; }

@@ -1,6 +1,8 @@
 // The controls for the tray's size, and for what's on the chosen square.
 import icons { Icon }
+import ../rules/bottle { Fizz, full }
 import ../rules/change { Thing }
+import ../rules/grid { Direction }
 import ../words
 import ./draft
 import ./hand
@@ -38,8 +40,16 @@ pub view Bench() {
       }
       if @count == 0 { <small>"Add a bottle first."</small> }
     </div>
-    for thing in hand.things key words.of_thing(thing) { <Item thing={thing}/> }
+    for thing in hand.things key kind_of(thing) { <Item thing={thing}/> }
   </div>
+}
+
+// A square has at most one of each kind, and a bottle's controls keep the focus through a swap.
+table kind_of(thing: Thing) -> Int {
+  :bottle(_)  => 0
+  :coaster(_) => 1
+  :glass(_)   => 2
+  :syrup(_)   => 3
 }
 
 view Stepper(name: Str, value: Int, on.set: Int) {
@@ -63,5 +73,51 @@ view Item(thing: Thing) {
       <h3>{@name}</h3>
       <button aria-label="Remove {@name}" on.click={draft.make(:remove(thing))}>"Remove"</button>
     </div>
+    if thing is :bottle(index) { <Settings index={index}/> }
   </div>
+}
+
+view Settings(index: Int) {
+  bottles = draft.layout.tray.bottles
+  bottle = bottles.get(index) else return
+
+  <div class="choices">
+    <span>"Cap"</span>
+    for cap in Direction.all {
+      <button
+        class="cap-{cap.name}"
+        aria-label="Cap {cap.name}"
+        aria-pressed={bottle.cap == cap}
+        on.click={draft.make(:turn(index, cap))}
+      >
+        <Icon name={icons.arrow_up}/>
+      </button>
+    }
+  </div>
+  <div class="choices">
+    <span>"Fizz"</span>
+    for fizz in 0..full {
+      <button
+        aria-label="Fizz {fizz}"
+        aria-pressed={bottle.fizz == fizz}
+        on.click={draft.make(:fill(index, Fizz(fizz)))}
+      >
+        {fizz}
+      </button>
+    }
+  </div>
+  if bottles.size > 1 {
+    <div class="choices">
+      <span>"Swap with"</span>
+      for other in 0..bottles.size {
+        <button
+          aria-label="Swap numbers with bottle {other + 1}"
+          disabled={other == index}
+          on.click={draft.make(:swap(index, other))}
+        >
+          {other + 1}
+        </button>
+      }
+    </div>
+  }
 }
