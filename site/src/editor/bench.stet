@@ -71,6 +71,7 @@ view Item(thing: Thing) {
   <div class="item" role="group" aria-label={@name}>
     <div class="choices">
       <h3>{@name}</h3>
+      <button aria-label="Move {@name}" on.click={hand.lift(thing)}>"Move"</button>
       <button aria-label="Remove {@name}" on.click={draft.make(:remove(thing))}>"Remove"</button>
     </div>
     if thing is :bottle(index) { <Settings index={index}/> }

@@ -19,6 +19,9 @@ canvas { position: absolute; width: 100%; height: 100%; }
 .square[aria-current="true"] { z-index: 1; box-shadow: 0 0 0 3px #0e4446; }
 .square:focus-visible { outline: 3px solid var(--gold); outline-offset: 3px; }
 
+/* A finger drags what's on a square, and scrolls the editor from a bare one. */
+.square.filled { cursor: grab; touch-action: none; }
+
 @media (hover: hover) {
   .square:hover { background: rgb(14 68 70 / 0.1); }
 }

@@ -3,6 +3,7 @@ import browser
 import ../paint/floor { rim }
 import ../paint/picture { paint_picture, span }
 import ../playback { Playback }
+import ../rules/change { things_at }
 import ../rules/grid { Cell }
 import ../rules/tray { Tray }
 import ../words
@@ -11,7 +12,7 @@ import ./hand
 
 pub view Board() {
   var canvas: HTMLCanvasElement? = none
-  live tray = draft.layout.tray
+  live tray = hand.shown.tray
   live floor = @tray.floor
 
   task repaint {
@@ -46,7 +47,12 @@ view Square(cell: Cell) {
     aria-label={words.of_square(draft.layout, cell)}
     aria-current={@is_chosen}
     tabindex={if @is_chosen { 0 } else { -1 }}
-    on.click={hand.press(cell)}
+    class.filled={not things_at(draft.layout, cell).is_empty()}
+    on.click={hand.click(cell, event)}
+    on.pointerdown={hand.grab(event)}
+    on.pointermove={hand.drag(cell, event)}
+    on.pointerup={hand.release()}
+    on.pointercancel={hand.cancel_drag()}
   ></button>
 }
 

@@ -1,12 +1,18 @@
 // The editor. It's a dialog, so the game stays as it was behind it.
 import icons { Icon }
 import widgets/dialog
+import ../words
 import ./bench { Bench }
 import ./board { Board }
 import ./draft
+import ./hand
 import ./verdict { Judge }
 
-const how_to_edit = "Choose a square, and then what goes on it."
+live prompt = if hand.held is some(thing) {
+  "Choose a square for {words.of_thing(thing)}."
+} else {
+  "Choose a square to put things on, or drag them."
+}
 
 pub view Editor(on.close) {
   <dialog.Dialog class="editor" aria-label="Make a tray" on.close={on.close()}>
@@ -37,7 +43,7 @@ pub view Editor(on.close) {
       <div class="table">
         <div class="room"><Board/></div>
         <p id="notice" role="status" class.news={draft.notice != ""}>
-          {if draft.notice == "" { how_to_edit } else { draft.notice }}
+          {if draft.notice == "" { @prompt } else { draft.notice }}
         </p>
       </div>
       <Bench/>

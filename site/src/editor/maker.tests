@@ -33,6 +33,13 @@ pub fn at(tab: BrowserTab, name: Str, buttons: [Str]) {
   for button in buttons { tab.click(button) }
 }
 
+pub fn open_draft(text: Str) -> BrowserTab {
+  tab = open_game()
+  tab.store(:local, "do-not-shake.draft", "\"{text}\"")
+  make_a_tray(tab)
+  tab
+}
+
 // The code of the draft that the browser has kept.
 pub fn kept(tab: BrowserTab) -> Text {
   (tab.stored(:local, "do-not-shake.draft") else "").replace(`"`, "")

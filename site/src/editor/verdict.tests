@@ -1,22 +1,13 @@
 import test_tabs { BrowserTab, becomes_true, css, wait }
 import ../link { Copier }
-import ../player { figure, open_game, status, tilt, title }
-import ./maker {
-  at, copy_link, edit_a_copy, kept, make_a_tray, notice, open_copy_of, undo, verdict,
-}
+import ../player { figure, tilt, title }
+import ./maker { at, copy_link, notice, open_copy_of, open_draft, undo, verdict }
 
 with test_tabs
 
 fn can_share(tab: BrowserTab) -> Bool {
   expect tab.is_enabled("Play it") == tab.is_enabled(copy_link)
   tab.is_enabled("Play it")
-}
-
-fn open_draft(text: Str) -> BrowserTab {
-  tab = open_game()
-  tab.store(:local, "do-not-shake.draft", "\"{text}\"")
-  make_a_tray(tab)
-  tab
 }
 
 test "a tray is made, shared and played, and its stars don't count toward the 72" {
