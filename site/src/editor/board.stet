@@ -15,6 +15,8 @@ pub view Board() {
   live tray = hand.shown.tray
   live floor = @tray.floor
 
+  task take_focus { hand.focus() }
+
   task repaint {
     restart on @canvas is none, @tray
 

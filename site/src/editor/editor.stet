@@ -6,6 +6,7 @@ import ./bench { Bench }
 import ./board { Board }
 import ./draft
 import ./hand
+import ./keys { KeyGuide }
 import ./verdict { Judge }
 
 live prompt = if hand.held is some(thing) {
@@ -15,7 +16,12 @@ live prompt = if hand.held is some(thing) {
 }
 
 pub view Editor(on.close) {
-  <dialog.Dialog class="editor" aria-label="Make a tray" on.close={on.close()}>
+  <dialog.Dialog
+    class="editor"
+    aria-label="Make a tray"
+    on.close={on.close()}
+    on.keydown={keys.press(event)}
+  >
     <header>
       <h2>"Make a tray"</h2>
       <button
@@ -46,7 +52,7 @@ pub view Editor(on.close) {
           {if draft.notice == "" { @prompt } else { draft.notice }}
         </p>
       </div>
-      <Bench/>
+      <div><Bench/><KeyGuide/></div>
     </div>
   </dialog.Dialog>
 }

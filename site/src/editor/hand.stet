@@ -1,7 +1,7 @@
 // The square that the player has chosen in the editor, and anything that they're moving.
 import ../panels
 import ../rules/change { Thing, changed, things_at }
-import ../rules/grid { Cell }
+import ../rules/grid { Cell, Direction }
 import ../rules/layout { Layout }
 import ./draft
 
@@ -37,6 +37,12 @@ fn tried(thing: Thing, cell: Cell) -> Layout {
 
 pub fn focus() { Window.focus("square-{@cell.name()}") }
 
+pub fn step(direction: Direction) {
+  @chosen = nearest(@cell.moved(direction))
+  draft.say("")
+  focus()
+}
+
 // Chooses a square, and puts down there whatever is held.
 pub fn press(cell: Cell) {
   @chosen = cell
@@ -69,7 +75,7 @@ pub fn drag(from: Cell, event: PointerEvent) {
   over = square_under(from, event)
   if @held is none and over == from { return }
   thing = copy things_at(draft.layout, from).first() else return
-  @chosen = over
+  @chosen = nearest(over)
   lift(thing)
 }
 
