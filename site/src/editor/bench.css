@@ -6,8 +6,9 @@
 span { color: #8a5a3c; font-size: 0.85rem; font-weight: 700; white-space: nowrap; }
 .choices > :first-child { flex: none; width: 5.6rem; }
 .choices button { flex: 1; max-width: 6rem; }
-.stepper button { width: 2.1rem; }
-output { width: 1.1rem; font-weight: 700; text-align: center; }
+.stepper button { width: 2rem; }
+.stepper span { font-size: 0.8rem; }
+output { width: 0.8rem; font-weight: 700; text-align: center; }
 
 h3 { margin: 0 auto 0 0; color: #b3202e; font: italic 700 1.05rem var(--font-heading); }
 h3::first-letter { text-transform: uppercase; }

@@ -1,24 +1,32 @@
 /* Its height is fixed, so that the tray stays under the pointer as the controls come and go. */
 .editor {
-  --room: clamp(13rem, min(100dvh - 14rem, 100vw - 25rem), 35rem);
-  width: fit-content;
+  --room: clamp(12rem, min(100dvh - 12.5rem, 100vw - 25rem), 35rem);
+  display: grid;
+  grid-template: auto auto 1fr / minmax(0, 1fr);
+  gap: 0.4rem;
+  width: calc(var(--room) + 23.5rem);
   max-width: calc(100vw - 1rem);
-  height: 47rem;
+  height: 46.5rem;
   max-height: calc(100dvh - 1rem);
+  padding: 0.6rem 1.25rem 0.25rem;
 }
 
+.editor > :global(*) { margin: 0; }
 .editor > header { gap: 0.25rem; }
 .editor > header button { width: 2.5rem; height: 2.5rem; margin: 0; font-size: 1.15rem; }
-.workshop { display: grid; grid-template-columns: var(--room) 19.5rem; gap: 0 1.25rem; margin-top: 0.5rem; }
+.workshop { display: grid; grid-template: 1fr / var(--room) minmax(0, 1fr); column-gap: 1rem; }
 .room { display: grid; place-items: center; height: var(--room); }
+
+/* Only the controls scroll, so the verdict, the tray and the notice stay in view. */
+.controls { min-height: 8rem; padding: 0.2rem; overflow-y: auto; contain: size; }
 
 #notice {
   display: grid;
   place-items: center;
-  min-height: 2.4rem;
+  min-height: 2.2rem;
   margin: 0;
   color: #8a5a3c;
-  font-size: 0.9rem;
+  font-size: 0.85rem;
   line-height: 1.2;
   text-align: center;
   overflow-wrap: anywhere;
@@ -29,15 +37,17 @@
 /* On a phone it fills the screen, with the controls under the tray. */
 @media (width < 38rem) {
   .editor {
-    --room: clamp(13rem, 100dvh - 25rem, 100vw - 1.5rem);
+    --room: clamp(12rem, 100dvh - 25rem, 100vw - 1rem);
+    gap: 0.25rem;
     width: 100vw;
     max-width: none;
     height: 100dvh;
     max-height: none;
-    padding: 0.5rem 0.75rem;
+    padding: 0.25rem 0.5rem 0;
+    border: none;
     border-radius: 0;
   }
 
   .editor > header h2 { font-size: 1.35rem; }
-  .workshop { grid-template-columns: minmax(0, 1fr); }
+  .workshop { grid-template: auto 1fr / minmax(0, 1fr); }
 }

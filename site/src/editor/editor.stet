@@ -12,7 +12,7 @@ import ./verdict { Judge }
 live prompt = if hand.held is some(thing) {
   "Choose a square for {words.of_thing(thing)}."
 } else {
-  "Choose a square to put things on, or drag them."
+  "Choose a square, or drag what's on one."
 }
 
 pub view Editor(on.close) {
@@ -46,13 +46,13 @@ pub view Editor(on.close) {
     </header>
     <Judge on.play={on.close()}/>
     <div class="workshop">
-      <div class="table">
+      <div>
         <div class="room"><Board/></div>
         <p id="notice" role="status" class.news={draft.notice != ""}>
           {if draft.notice == "" { @prompt } else { draft.notice }}
         </p>
       </div>
-      <div><Bench/><KeyGuide/></div>
+      <div class="controls"><Bench/><KeyGuide/></div>
     </div>
   </dialog.Dialog>
 }

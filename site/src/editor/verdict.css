@@ -15,7 +15,7 @@ button:not(.primary) { background: #f3e4c0; }
 
 @media (width < 38rem) {
   .judge { padding-left: 0.6rem; }
-  p { font-size: 0.8rem; }
+  p { font-size: 0.85rem; }
   button { padding-inline: 0.5rem; font-size: 0.8rem; }
   button :global(svg) { display: none; }
 }
