@@ -1,8 +1,10 @@
 // The editor's keyboard commands, which take the place of the game's while it's open.
 import widgets/shortcuts { Command }
 import ../panels
+import ../progress
 import ../rules/bottle { Fizz, full }
 import ../rules/grid { Direction }
+import ../show
 import ./draft
 import ./hand
 
@@ -47,6 +49,12 @@ const commands: List<Command<Action>> = [
 var listener = shortcuts.Listener()
 
 pub fn press(event: KeyEvent) {
+  // Each change to a game is shown, and each score is recorded. So nothing that's called from here
+  // changes either, which covers every edit, undo and redo.
+  claim never uses show.start
+  claim never uses progress.keep
+  claim never uses progress.record
+
   command = @listener.press(event, commands) else return
   top = hand.things.first().map(thing => copy thing)
   bottles = copy draft.layout.tray.bottles
