@@ -29,9 +29,8 @@ pub fn check(start: Tray, limit: Limit = full_limit) -> Finding {
   loop {
     invariant frontier.start == start
 
-    served = frontier.routes.filter(route => route.tray.is_served())
-    if served.first() is some(first) {
-      return :way(first.tilts, not served.any(route => is_all_sealed(route.tray)))
+    if frontier.routes.first_where(route => route.tray.is_served()) is some(first) {
+      return :way(first.tilts, not frontier.serves_sealed())
     }
 
     if frontier.routes.is_empty() {
@@ -95,6 +94,14 @@ spec fn ends_in(seen: Set<Tray>, start: Tray, tilts: [Direction]) -> Bool {
 fn Frontier.new(start: Tray) -> Frontier {
   routes: List<Route> = [Route { tray: start, tilts: [] }]
   Frontier { start: proof_only(start), depth: 0, seen: Set.of([start]), routes }
+}
+
+fn Frontier.serves_sealed(self) -> Bool {
+  claim result == has_sealed_way(@start, @depth)
+
+  found = @routes.find_where(route => route.tray.is_served() and is_all_sealed(route.tray))
+  prove if found is some(at) { is_sealed_solution(@start, @routes[at].tilts) }
+  found is not none
 }
 
 fn Frontier.advance(edit self) {
