@@ -153,6 +153,7 @@ fn new_routes(start: ProofOnly<Tray>, route: Route, edit seen: Set<Tray>) -> Lis
   routes
 }
 
+// Once every position within `depth` tilts is done with, those within one more have all been seen.
 proof fn one_tilt_further(
   before: Set<Tray>,
   after: Set<Tray>,
@@ -165,12 +166,7 @@ proof fn one_tilt_further(
     and every shorter: List<Direction> { shorter.size > depth or ends_in(before, start, shorter) }
   claim tilts.size > depth + 1 or ends_in(after, start, tilts)
 
-  if tilts.size == depth + 1 {
-    prove ends_in(before, start, tilts[..depth])
-    proof last_tilt(after, start, tilts)
-  } else if tilts.size <= depth {
-    prove ends_in(before, start, tilts)
-  }
+  if tilts.size == depth + 1 { proof last_tilt(after, start, tilts) }
 }
 
 // Once there's nowhere new to go, no series of tilts gets out of what has been seen.
@@ -191,8 +187,4 @@ proof fn last_tilt(seen: Set<Tray>, start: Tray, tilts: [Direction]) {
   }
 
   claim ends_in(seen, start, tilts)
-
-  if tray_after_tilts(start, tilts[..tilts.size - 1]) is some(tray) {
-    prove tray_after_tilts(tray, [tilts[tilts.size - 1]]) == tray_after_tilts(start, tilts)
-  }
 }
