@@ -1,8 +1,10 @@
 import ./homemade { Homemade }
 import ./kept
 import ./menu
+import ./rules/check { full_limit }
 import ./rules/code
 import ./rules/helpers { solve }
+import ./specials
 
 type Place = Int where 0 <= it < 24
 
@@ -52,5 +54,22 @@ test "on a tangled tray, a hint goes back to the nearest way that it can see" {
     ("left right", :go_back(2)),
   ] {
     expect advise(kept.game_from(made.puzzle, tilts)) == advice
+  }
+}
+
+test "the game's own trays have too few positions for a hint ever to give up" (number: u16) {
+  set_time_limit(240s)
+  for order in [menu.orders[number % 24], specials.surprise(1 + Int(number))] {
+    var seen = Set.of([order.puzzle.start]), done = 0
+    while done < seen.size {
+      for direction in Direction.all {
+        next = replay(copy seen.key_at(done), [direction])
+        if not next.is_spoiled() { seen.add(next) }
+      }
+
+      done += 1
+    }
+
+    expect seen.size <= full_limit.positions
   }
 }
