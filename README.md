@@ -57,8 +57,8 @@ The brief left the details open, and these are the ones that were chosen.
   `?special=2027-02-14` is a day's special, from 2000-01-01 up to the player's tomorrow. It's headed
   "Today's special" while it's that day for the player, and otherwise "Daily special".
 - `?own=4x4-C4u0C2-gA1-gD2-sB3` is a homemade tray: columns by rows, each bottle in number order
-  (square, cap as u, r, d or l, fizz, and any coaster's square), then glasses, then syrup. Those last
-  are written in reading order, but may come anywhere after the size. It's a bad value if it's
+  (square, cap as u, r, d or l, fizz, and any coaster's square), then glasses, then syrup. Those
+  last are written in reading order, but may come anywhere after the size. It's a bad value if it's
   malformed, has a part twice, breaks a limit or gets no par.
 - The plain address opens the last of the 24 that was chosen, from the menu or by Next tray.
   Following a link, Back and Forward don't count as choosing.
@@ -85,15 +85,20 @@ The brief left the details open, and these are the ones that were chosen.
   three have a coaster, and in number order those are cherry, blueberry and lime. A glass shares its
   square with nothing, and nor do two bottles, two coasters or two lots of syrup share one. An edit
   that breaks a limit is refused, with the reason.
-- A new bottle takes the next number, with its cap up and no fizz. Two bottles can swap numbers, each
-  keeping its coaster. Removing a bottle removes its coaster and closes the gap in the numbers.
+- A new bottle takes the next number, with its cap up and no fizz. Two bottles can swap numbers,
+  each keeping its coaster. Removing a bottle removes its coaster and closes the gap in the numbers.
   Shrinking removes what falls off the right or bottom.
+- Choose a square, and then use the buttons to add, change, move or remove what's on it. Dragging
+  moves a square's top thing. Move takes any of them, and puts it on the next square that's chosen.
+- The arrows choose a square. B, G and S add a bottle, a glass and syrup, and a bottle's number puts
+  its coaster there. T turns a cap, F changes fizz, M picks up and puts down, and Delete removes. Z
+  undoes, Y redoes, and Escape puts back what's held, or else leaves. Tab reaches every button.
 - The browser keeps one draft for all of its tabs. Every edit can be undone and redone, even Edit a
   copy, until the page is reloaded or another tab changes the draft.
 - After each edit the verdict is the first of these that applies: "Give a bottle a coaster.", "It's
-  served already.", "Par 3." (with "It needs no eruption." if a way that short has none), "It can't be
-  served." and "It's too tangled to check." A slow check says "Checking…", and holds up no edit. Play
-  it and Copy link work only while the draft has a par.
+  served already.", "Par 3." (with "It needs no eruption." if a way that short has none), "It can't
+  be served." and "It's too tangled to check." A slow check says "Checking…", and holds up no edit.
+  Play it and Copy link work only while the draft has a par.
 - **The check's limit.** It tries all that one tilt can do, then all that two can, and so on. It
   always goes as far as 8 tilts. After that it gives up once it has met more than 20,000 different
   positions, which it counts before each further tilt. Time plays no part.
@@ -103,9 +108,11 @@ The brief left the details open, and these are the ones that were chosen.
 - One plays like any other. Its Best and kept tilts belong to that exact layout, even if it copies a
   tray on the menu, and its stars don't count toward the 72. Next tray leads to a surprise.
 - A hint has the check's limit. If it gives up, it says "I can't see a way from here.", and how many
-  tilts to undo to reach a way that it can see. "There's no way" is said only when that's certain.
-- Your trays, in the menu, lists each one that was opened by Play it or given a counted tilt. The one
-  that joined the list last comes first, and playing one again doesn't move it. Remove keeps its
+  tilts to undo to reach a way that it can see. That's the nearest, unless more than 16 tangled
+  positions lie in between. "There's no way" is said only when that's certain. Meanwhile it says
+  "Looking for a way…", and the hint is dropped if the game moves on.
+- Your trays, in the menu, lists each one that was opened by Play it or given a counted tilt. The
+  one that joined the list last comes first, and playing one again doesn't move it. Remove keeps its
   score and its kept tilts, and another tilt or Play it lists it again.
 - Play it is like choosing from the menu, so it restarts a tray that's already out.
 
@@ -137,9 +144,11 @@ that moves or knocks a bottle. Every turn that a game plays is proved to satisfy
   a solution is checked each time a puzzle is made, by playing it out: at build time for the menu,
   and in the page for the rest. What's proved is that no puzzle gets past that check.
 - There's a hint for every tray that isn't yet served. A hinted tilt begins a way to serve it in the
-  number of tilts that's promised, and going back as far as a hint says leads to a tray that can be
-  served. That a hint finds a way whenever there is one, and the shortest, is only tested. Undo
-  itself remembers only 1,000 steps more than the tilts that a tray came back with.
+  number of tilts that's promised, and no way is shorter. Going back as far as a hint says leads to
+  a tray that can be served. It says that there's no way only when there's none, and never gives up
+  on a way of up to 8 tilts. That it never gives up on the game's own trays, and goes back no
+  further than it must, is only tested. Undo itself remembers only 1,000 steps more than the tilts
+  that a tray came back with.
 - Whatever is kept for a tray, it comes back as the same puzzle, and as just what its counted tilts
   make of the start. Those are all of the tilts that were read, or none, and they never serve it.
   Any game that was left unserved comes back exactly from its tilts. Writing them as text, reading
@@ -150,6 +159,20 @@ that moves or knocks a bottle. Every turn that a game plays is proved to satisfy
   accepted, and finding the player's date are only tested.
 - Recording a score never loses or worsens one, or touches another tray's. When it's recorded, and
   saving it, are only tested.
+- A draft or a homemade tray keeps every limit, whether it came from an edit, an address or storage.
+  An edit is refused just when its result would break one. What each edit does, and which reason is
+  given, are only tested.
+- A homemade tray can be served with its order sealed, isn't served to begin with, and has the
+  fewest tilts as its par. No tray that takes from 1 to 8 tilts is denied a par. That longer ones
+  get theirs, such as One for the Road, is only tested.
+- Each verdict is true, and the first two come whenever they apply. "It needs no eruption" goes with
+  a par exactly when some way that short leaves every bottle sealed. The wording, and that the
+  verdict shown is the present draft's, are only tested.
+- A layout's code reads back as exactly that layout, so no two share one. Putting it in an address,
+  taking it out, and filing scores and tilts under it are only tested.
+- With up to three bottles in the order, each has a flavor that no other bottle has.
+- No edit, undo or redo in the editor, and none of its keys, shows or keeps a change to a game, or
+  records a score. That its buttons call those, and that keys don't get past it, is only tested.
 
 Outside a turn, the proofs are about calls that return, and don't rule out a panic. They stop short
 of the page: nothing is proved about which game a key or a button acts on, or about what's drawn.
@@ -160,11 +183,11 @@ has played those same turns itself.
 
 - Whole turns also agree with a separate, plain model in which the bottles move together. That
   checks the referee's reading of the rules as well as the code's.
-- Par is the fewest tilts possible, by the real search and by trying every series of tilts. Every
-  tray has an order, and every one but the first needs an eruption. All 24 on the menu are searched
-  in full, and so is a sample of the made-up ones. That making one up comes to an end, with a
-  solution that passes the check, is seen in that sample. It was also seen once, outside the tests,
-  for all 99,999 surprises and every special from 2000 to 2037.
+- On the game's own trays, par is the fewest tilts possible, by the real search and by trying every
+  series of tilts. Every tray has an order, and every one but the first needs an eruption. All 24 on
+  the menu are searched in full, and so is a sample of the made-up ones. That making one up comes to
+  an end, with a solution that passes the check, is seen in that sample. It was also seen once,
+  outside the tests, for all 99,999 surprises and every special from 2000 to 2037.
 - Following the hints serves a tray, and they find the nearest way back from a dead end.
 - The animation starts and ends as the rules say, it agrees with the preview, and each tag is up
   while its bottle waits. A bottle's "+1" signs add up to the fizz that it gains. After every event
@@ -176,15 +199,19 @@ has played those same turns itself.
   scores, kept trays, two tabs, Back and Forward, Copy link, the fit in windows from 320 pixels
   wide, and sample pixels of the canvas. When each sound is due is tested, but nobody has listened
   to them.
+- The editor by mouse, touch and keyboard, its fit, its slow checks, the kept draft, and Your trays.
 
 ## The code
 
-In site/src, rules/ has the rules, the search and the inventor, with no vars or views. menu.stet has
-the trays, as diagrams. play.stet holds the game, which changes at once, and show.stet lets the
-screen catch up by way of playback.stet. kept.stet has the rules for coming back to a tray, and
-progress.stet does the saving. address.stet reads and writes addresses. paint/ draws the canvas, and
-app.stet puts the page together.
+In site/src, rules/ has the rules, the inventor and its search, the check, and layouts with their
+edits and codes, with no vars or views. homemade.stet gives a layout its verdict, yours.stet keeps
+Your trays, and editor/ is the editor. menu.stet has the trays, as diagrams. play.stet holds the
+game, which changes at once, and show.stet lets the screen catch up by way of playback.stet.
+kept.stet has the rules for coming back to a tray, and progress.stet does the saving. address.stet
+reads and writes addresses. paint/ draws the canvas, and app.stet puts the page together.
 
 Of Stet's own parts, it uses the look, icons, dialog, shortcuts, extra/undo and extra/gestures. It
 leaves toasts, because a message has to stay under the tray until the next tilt, and tooltips,
-because pointing at a tilt button already previews it.
+because pointing at a tilt button already previews it. The editor leaves extra/sortable, which puts
+rows in order and has no squares to leave bare or to stack things on, and the shortcuts' Sheet,
+which would take more room than the editor's own controls.
