@@ -9,8 +9,8 @@ let go, or use the arrow keys or buttons. Holding a drag, pointing at a button, 
 arrow previews the tilt. Z undoes, Y redoes, R restarts, H gives a hint, M opens the menu and ?
 shows the rules. A restart can be undone, and so can choosing the tray that's already out, which
 restarts it. Par earns three stars, and up to two tilts more earns two. Best scores and half-played
-trays are kept in the browser, and each tray has an address to share. Players can also make a tray
-of their own, and send it to a friend.
+trays are kept in the browser, and each tray has an address to share. Most trays can be served
+again on ice. Players can also make a tray of their own, and send it to a friend.
 
     stet run --watch    # serves it at http://127.0.0.1:8080
     stet prove
@@ -60,8 +60,10 @@ The brief left the details open, and these are the ones that were chosen.
   (square, cap as u, r, d or l, fizz, and any coaster's square), then glasses, then syrup. Those
   last are written in reading order, but may come anywhere after the size. It's a bad value if it's
   malformed, has a part twice, breaks a limit or gets no par.
+- `?tray=6&ice=1`, in either order, is a tray, a surprise or a special on ice. It's bad if `ice` has
+  another value, comes twice or comes alone, or if that tray has no iced version.
 - The plain address opens the last of the 24 that was chosen, from the menu or by Next tray.
-  Following a link, Back and Forward don't count as choosing.
+  Following a link, Again on ice, Back and Forward don't count as choosing.
 - A bad value, or more than one of the four (or one of them twice), opens what the plain address
   would, and says "There's no such tray." Anything else in an address is ignored. No address, and
   nothing that's saved, can break the page or set out a tray that has no solution.
@@ -69,6 +71,25 @@ The brief left the details open, and these are the ones that were chosen.
   replaced by that of the tray that it opened, so that Back and a reload find the same tray.
 - Copy link copies the tray's whole address, or shows it if the browser refuses. What it says, and
   "There's no such tray.", show even on a tray that's served or lost, in place of the usual message.
+
+## On ice
+
+**For the owner:** the ticket offers every tray but the first on ice, but some can't be served that
+way, and the brief says that every tray has a solution. The brief wins, so those have no iced
+version. They're Table for Two, Party of Three, Family Style, Regulars, One for the Road and Last
+Call, and about a quarter of the surprises and specials. Should they get some other second helping?
+
+- Once a tray is served, Again on ice appears beside Next tray, and Enter still means Next tray. On
+  ice, each bottle that had fizz starts with one level less, and nothing else changes.
+- A tray has an iced version just if it has fizz to lose, can be served without that fizz, and is
+  neither homemade nor on ice already.
+- Its par is the fewest tilts on ice, and it may need no eruption. It has its own Best and kept
+  tilts, its stars don't count toward the 72, and the menu doesn't list it. It has the ordinary
+  tray's heading, and Next tray leads where it would from that one.
+- The search for its par has no limit, and nor has a hint's. A slow hint says "Looking for a way…".
+- About one surprise or special in a hundred is too tangled on ice for the check's limit. Its button
+  may come late, and its address says "Fetching it from the cooler…" while the search goes on.
+  Nothing can be played meanwhile, and Never mind or Escape opens what the plain address would.
 
 ## The keyboard's preview
 
@@ -115,6 +136,7 @@ The brief left the details open, and these are the ones that were chosen.
   one that joined the list last comes first, and playing one again doesn't move it. Remove keeps its
   score and its kept tilts, and another tilt or Play it lists it again.
 - Play it is like choosing from the menu, so it restarts a tray that's already out.
+- On a phone, a tall tray is drawn smaller, so that the row with Undo stays in view.
 
 ## What's proved
 
