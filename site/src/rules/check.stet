@@ -11,6 +11,9 @@ pub data Limit { tilts: Int, positions: Int }
 // README.md gives this. Lowering it would break links that people have already sent.
 pub const full_limit = Limit { tilts: 8, positions: 20_000 }
 
+// No set can hold more positions than this, so the check never gives up.
+pub const no_limit = Limit { ..full_limit, positions: Size.largest() }
+
 // `needs_eruption` is false if any way that short has none, even if this one has.
 pub type Finding = way(tilts: List<Direction>, needs_eruption: Bool) | no_way | too_tangled
 
@@ -18,7 +21,7 @@ pub fn check(start: Tray, limit: Limit = full_limit) -> Finding {
   claim match result {
     :way(tilts, _) => is_solution(start, tilts) and takes_at_least(start, tilts.size)
     :no_way => cannot_be_served(start)
-    :too_tangled => takes_at_least(start, limit.tilts + 1)
+    :too_tangled => takes_at_least(start, limit.tilts + 1) and limit != no_limit
   }
 
   claim if result is :way(tilts, needs_eruption) {

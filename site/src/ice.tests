@@ -1,0 +1,53 @@
+import ./rules/check { full_limit }
+import ./rules/helpers { solve, tray_of }
+import ./specials
+
+fn par_on_ice(ordinary: Order) -> Int? {
+  :ready(iced) = chill(ordinary, no_limit) else return none
+  iced.puzzle.par()
+}
+
+test "on ice, each bottle has one level less, but never below 0" {
+  expect chilled(tray_of("1>0 2^1 ### / 3v4 ~~~ (1)")) == tray_of("1>0 2^0 ### / 3v3 ~~~ (1)")
+}
+
+test "the first tray has no fizz to lose, and six more can't be served without theirs" {
+  set_time_limit(120s)
+  expect chill(menu.orders[0], no_limit) == :no_fizz
+  expect menu.orders.filter(it => chill(it, no_limit) == :no_way).map(it => it.title) == [
+    "Table for Two", "Party of Three", "Family Style", "Regulars", "One for the Road", "Last Call",
+  ]
+}
+
+test "par on ice is what the inventor's search finds, for the menu's trays" {
+  set_time_limit(120s)
+  for listed in menu.orders[1..] {
+    expect par_on_ice(listed) == solve(chilled(listed.puzzle.start))?.size
+  }
+}
+
+test "and so it is for a run of surprises" {
+  set_time_limit(120s)
+  for number in 1..=20 {
+    ordinary = specials.surprise(number)
+    expect par_on_ice(ordinary) == solve(chilled(ordinary.puzzle.start))?.size
+  }
+}
+
+test "a tray that's too tangled for the check's limit may have a way on ice, or may not" {
+  set_time_limit(120s)
+  for (number, par) in [(5855, some(21)), (74_009, none)] {
+    ordinary = specials.surprise(number)
+    expect chill(ordinary, full_limit) == :too_tangled and par_on_ice(ordinary) == par
+  }
+}
+
+test "no iced tray is filed under the name of another tray" {
+  set_time_limit(120s)
+  var names = Set.of(menu.orders.map(it => it.filed_as()))
+  for listed in menu.orders {
+    if chill(listed, no_limit) is :ready(iced) { expect names.add(iced.order().filed_as()) }
+  }
+
+  expect names.size == 24 + 17
+}
