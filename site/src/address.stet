@@ -2,7 +2,9 @@
 import time { Date }
 import url { Param }
 import ./homemade { Homemade }
+import ./ice { Iced, chill }
 import ./menu { Order }
+import ./rules/check { no_limit }
 import ./rules/code
 import ./specials
 
@@ -12,7 +14,12 @@ const first_special = Date { year: 2000, month: 1, day: 1 }
 pub type TrayNumber = Int where 1 <= it <= menu.orders.size
 pub type SurpriseNumber = Int where 1 <= it <= surprise_count
 
-pub type Address = tray(TrayNumber) | surprise(SurpriseNumber) | special(Date) | own(Homemade)
+pub type Address =
+  | tray(TrayNumber)
+  | surprise(SurpriseNumber)
+  | special(Date)
+  | own(Homemade)
+  | iced(ordinary: Address, tray: Iced)
 
 pub type Request = plain | named(Address) | bad
 
@@ -26,7 +33,24 @@ pub fn Address.order(self) -> Order {
     :surprise(number) => specials.surprise(number)
     :special(date) => specials.of_the_day(date)
     :own(made) => made.order()
+    :iced(_, tray) => tray.order()
   }
+}
+
+// The same tray without the ice.
+pub fn Address.ordinary(self) -> Address {
+  if self is :iced(ordinary, _) { ordinary } else { self }
+}
+
+// What comes of asking for this tray on ice.
+pub fn Address.on_ice(self) -> Request {
+  claim if self is :own(_) | :iced(_, _) { result == :bad }
+  claim if result is :named(named) {
+    named is :iced(ordinary, tray) and ordinary == self and tray.ordinary == @order()
+  }
+
+  if self is :own(_) | :iced(_, _) { return :bad }
+  if chill(@order(), no_limit) is :ready(tray) { :named(:iced(self, tray)) } else { :bad }
 }
 
 pub fn Address.href(self) -> Href {
@@ -35,20 +59,26 @@ pub fn Address.href(self) -> Href {
     :surprise(number) => "?surprise={number}"
     :special(date) => "?special={date}"
     :own(made) => "?own={code.of(made.layout)}"
+    :iced(ordinary, _) => "{ordinary.href()}&ice=1"
   }
 }
 
 // `link` is whatever is in the address bar, and `today` is the player's.
 pub fn request_in(link: Str, today: Date) -> Request {
   // No link shows a special before its time, though a friend may be a day ahead.
-  claim if result is :named(:special(date)) {
+  claim if result is :named(named) and named.ordinary() is :special(date) {
     date.year >= 2000 and date.day_number() <= today.day_number() + 1
   }
 
-  query = link.cut('#').0.cut('?').1 else ""
-  match url.parse_query(query).filter(it => it.name is "tray" | "surprise" | "special" | "own") {
-    [] => :plain
-    [only] => if address_in(only, today) is some(address) { :named(address) } else { :bad }
+  params = url.parse_query(link.cut('#').0.cut('?').1 else "")
+  trays = params.filter(it => it.name is "tray" | "surprise" | "special" | "own")
+  ice = params.filter(it => it.name == "ice")
+  if trays.is_empty() and ice.is_empty() { return :plain }
+  [only] = trays else return :bad
+  address = address_in(only, today) else return :bad
+  match ice {
+    [] => :named(address)
+    [once] if once.value == "1" => address.on_ice()
     else => :bad
   }
 }

@@ -74,6 +74,42 @@ test "a homemade tray's address leads back to it" (seed: u32, tilts: [Direction;
   expect request_in("/{Address.own(made).href()}", today) == :named(:own(made))
 }
 
+test "ice=1 names the iced tray, before or after the rest" {
+  for link in ["/?tray=6&ice=1", "/?ice=1&tray=6", "/?ice=%31&from=chat&tray=6#&ice=2"] {
+    expect title_at(link) == "After You, on ice"
+  }
+
+  expect title_at("/?surprise=7&ice=1") == "Surprise No. 7, on ice"
+  expect title_at("/?special=2027-01-09&ice=1") == "Special of 2027-01-09, on ice"
+  expect title_at("/?tray=6&Ice=1&rice=1#&ice=1") == "After You"
+}
+
+test "any other ice is a bad address, and so is a tray with no iced version" {
+  for query in [
+    "ice=1", "ice=0", "ice", "tray=6&ice=0", "tray=6&ice=2", "tray=6&ice=01", "tray=6&ice=",
+    "tray=6&ice", "tray=6&ice=1&ice=1", "ice=0&tray=6&ice=1", "tray=6&tray=6&ice=1",
+    "tray=25&ice=1", "special=2027-03-03&ice=1", "tray=1&ice=1", "tray=8&ice=1", "tray=24&ice=1",
+    "surprise=1&ice=1", "special=2027-01-16&ice=1", "own=4x4-C4u1C2-gA1-gD2&ice=1",
+  ] {
+    expect request_in("/?{query}", today) == :bad
+  }
+}
+
+test "an iced tray's address leads back to it, and it can't be iced again" {
+  set_time_limit(120s)
+  var addresses: List<Address> = [:surprise(7), :special(Date { year: 2027, month: 1, day: 9 })]
+  for number in 1..=24 { addresses.push(:tray(number)) }
+  var count = 0
+  for address in addresses {
+    :named(iced) = address.on_ice() else continue
+    expect "{iced.href()}" == "{address.href()}&ice=1" and iced.ordinary() == address
+    expect request_in("/{iced.href()}", today) == :named(iced) and iced.on_ice() == :bad
+    count += 1
+  }
+
+  expect count == 2 + 17
+}
+
 test "no text in an address causes a panic" (start: Text, value: Text, day: Date) {
-  _ = request_in("{start}?{each("tray", "surprise", "special", "own")}={value}", day)
+  _ = request_in("{start}?{each("tray", "surprise", "special", "own", "tray=6&ice")}={value}", day)
 }

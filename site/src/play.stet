@@ -97,8 +97,11 @@ fn set_out(next: Address) {
 
 // Past the end of the menu, the surprises never run out.
 pub fn begin_next() {
-  place = menu.orders.find(@order) else menu.orders.size
-  if menu.orders.get(place + 1) is some(next) { begin(next) } else { begin_surprise() }
+  if @address.ordinary() is :tray(number) and menu.orders.get(number) is some(next) {
+    begin(next)
+  } else {
+    begin_surprise()
+  }
 }
 
 pub fn begin_special() { pick(:special(today())) }

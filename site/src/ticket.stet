@@ -11,7 +11,7 @@ import ./show
 import ./words
 
 pub view Ticket() {
-  live is_todays = play.address == :special(calendar.shown_today)
+  live is_todays = play.address.ordinary() == :special(calendar.shown_today)
 
   <aside class="ticket" aria-label="Ticket">
     <hgroup>
