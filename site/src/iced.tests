@@ -1,23 +1,9 @@
 // Playing a tray on ice.
-import test_tabs { BrowserTab, css }
+import test_tabs { css }
 import ./editor/maker { edit_a_copy, kept, verdict }
-import ./player { choose, figure, layout, lines, open_game, status, tilt, title }
+import ./player { bottles, choose, figure, open_game, status, tilt, title, total }
 
 with test_tabs
-
-// Each bottle's square and fizz, as in "C2 0, C1 3".
-fn bottles(tab: BrowserTab) -> Text {
-  fizz = lines(tab).filter_map(line => line.strip_prefix("fizz ").map(it => it.replace("/5", "")))
-  squares = layout(tab).split_text("Bottle ").list()[1..].map(it => it.words().list()[2])
-  List.filled_by(squares.size, i => "{squares[i].replace(",", "")} {fizz[i]}").join(", ")
-}
-
-fn total(tab: BrowserTab) -> Text {
-  tab.press("m")
-  stars = figure(tab, "total")
-  tab.press("escape")
-  stars
-}
 
 test "an iced tray has its own kept tilts, and Back and Copy link lead to it" {
   set_time_limit(120s)

@@ -1,4 +1,5 @@
 // The line under the tray, which says what happened and offers the next step.
+import ./cooler
 import ./play
 import ./show
 import ./words
@@ -19,7 +20,12 @@ pub view Message() {
   <div class="message message-{play.outcome.name}">
     <p role="status">{@text}</p>
     match play.outcome {
-      :served => <button class="primary" autofocus on.click={play.begin_next()}>"Next tray"</button>
+      :served => <div class="choices">
+        <button class="primary" autofocus on.click={play.begin_next()}>"Next tray"</button>
+        if cooler.offer is some(iced) {
+          <button class="ice" on.click={play.pick(iced)}>"Again on ice"</button>
+        }
+      </div>
       :spoiled => <button class="primary" autofocus on.click={play.step_back()}>
         "Take it back"
       </button>

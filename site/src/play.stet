@@ -73,7 +73,7 @@ pub fn begin(next: Order) {
 }
 
 // Asking for the tray that's already out is a restart, and so can be undone.
-fn pick(next: Address) {
+pub fn pick(next: Address) {
   if next == @address {
     router.replace(next.href())
     start_over()

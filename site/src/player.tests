@@ -25,6 +25,20 @@ pub fn layout(tab: BrowserTab) -> Text {
 
 pub fn title(tab: BrowserTab) -> Text { tab.texts(css(".ticket h2")).join("") }
 
+// Each bottle's square and fizz, as in "C2 0, C1 3".
+pub fn bottles(tab: BrowserTab) -> Text {
+  fizz = lines(tab).filter_map(line => line.strip_prefix("fizz ").map(it => it.replace("/5", "")))
+  squares = layout(tab).split_text("Bottle ").list()[1..].map(it => it.words().list()[2])
+  List.filled_by(squares.size, i => "{squares[i].replace(",", "")} {fizz[i]}").join(", ")
+}
+
+pub fn total(tab: BrowserTab) -> Text {
+  tab.press("m")
+  stars = figure(tab, "total")
+  tab.press("escape")
+  stars
+}
+
 pub fn watch(tab: BrowserTab) { expect becomes_true(10s, () => status(tab) != "") }
 
 // Presses each arrow key in turn, and watches the last tilt to its end.

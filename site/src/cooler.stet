@@ -1,0 +1,26 @@
+// The second helping that's offered once a tray is served.
+import worker
+import ./address { Address, Request }
+import ./play
+
+// The last search to finish, which may be about an earlier tray.
+var finished: (Address, Request)? = none
+
+live found = if @finished is some((asked, answer)) and asked == play.address {
+  answer
+} else {
+  none
+}
+
+pub live offer = if @found is some(:named(iced)) { iced } else { none }
+
+// Only the tray that's out is ever offered on ice.
+tested claim if @offer is some(iced) { iced.ordinary() == play.address }
+
+// This starts with the tilt that serves the tray, and is nearly always over before that turn is.
+task look_for_offer {
+  run while play.game.outcome() == :served and @found is none
+
+  asked = copy play.address
+  @finished = (asked, await worker.run(() => asked.on_ice()) else asked.on_ice())
+}
