@@ -4,7 +4,7 @@ import url { Param }
 import ./homemade { Homemade }
 import ./ice { Iced, chill }
 import ./menu { Order }
-import ./rules/check { no_limit }
+import ./rules/check { Limit, full_limit, no_limit }
 import ./rules/code
 import ./specials
 
@@ -21,7 +21,8 @@ pub type Address =
   | own(Homemade)
   | iced(ordinary: Address, tray: Iced)
 
-pub type Request = plain | named(Address) | bad
+// `tangled` asks for that tray on ice, and it takes a longer search to tell whether there's one.
+pub type Request = plain | named(Address) | tangled(Address) | bad
 
 pub fn Address.of_listed(order: Order) -> Address {
   :tray(1 + (menu.orders.find(order) else panic("it isn't on the menu")))
@@ -43,14 +44,20 @@ pub fn Address.ordinary(self) -> Address {
 }
 
 // What comes of asking for this tray on ice.
-pub fn Address.on_ice(self) -> Request {
+pub fn Address.on_ice(self, limit: Limit = no_limit) -> Request {
   claim if self is :own(_) | :iced(_, _) { result == :bad }
   claim if result is :named(named) {
     named is :iced(ordinary, tray) and ordinary == self and tray.ordinary == @order()
   }
 
+  claim if result is :tangled(ordinary) { ordinary == self and limit != no_limit }
+
   if self is :own(_) | :iced(_, _) { return :bad }
-  if chill(@order(), no_limit) is :ready(tray) { :named(:iced(self, tray)) } else { :bad }
+  match chill(@order(), limit) {
+    :ready(tray) => :named(:iced(self, tray))
+    :too_tangled => :tangled(self)
+    :no_fizz | :no_way => :bad
+  }
 }
 
 pub fn Address.href(self) -> Href {
@@ -66,7 +73,7 @@ pub fn Address.href(self) -> Href {
 // `link` is whatever is in the address bar, and `today` is the player's.
 pub fn request_in(link: Str, today: Date) -> Request {
   // No link shows a special before its time, though a friend may be a day ahead.
-  claim if result is :named(named) and named.ordinary() is :special(date) {
+  claim if result is :named(asked) | :tangled(asked) and asked.ordinary() is :special(date) {
     date.year >= 2000 and date.day_number() <= today.day_number() + 1
   }
 
@@ -78,7 +85,7 @@ pub fn request_in(link: Str, today: Date) -> Request {
   address = address_in(only, today) else return :bad
   match ice {
     [] => :named(address)
-    [once] if once.value == "1" => address.on_ice()
+    [once] if once.value == "1" => address.on_ice(limit: full_limit)
     else => :bad
   }
 }

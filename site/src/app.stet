@@ -1,4 +1,5 @@
 import icons { Icon }
+import ./cooler { Fetching }
 import ./editor/editor { Editor }
 import ./help { Help }
 import ./keys
@@ -6,6 +7,7 @@ import ./link { BrowserCopier, Copier }
 import ./message { Message }
 import ./panels
 import ./picker { Picker }
+import ./play
 import ./sound
 import ./stage { Stage }
 import ./ticket { Ticket }
@@ -38,5 +40,6 @@ view Page() {
     if panels.shown == some(:menu) { <Picker on.close={panels.close()}/> }
     if panels.shown == some(:help) { <Help on.close={panels.close()}/> }
     if panels.shown == some(:editor) { <Editor on.close={panels.close()}/> }
+    if play.awaited is some(asked) { <Fetching asked={asked}/> }
   </div>
 }
