@@ -2,6 +2,7 @@ import worker
 import ./advice { Advice, advise }
 import ./aim
 import ./play
+import ./rules/check { check, full_limit, glance, no_limit }
 
 // Says what to do next, and previews the tilt if there's one to make.
 pub action give() {
@@ -9,12 +10,27 @@ pub action give() {
 
   game = copy play.game
   if game.outcome() != :playing { return }
-  if play.address is not :own(_) { return tell(advise(game)) }
+  is_quick = match play.address {
+    :own(_) => false
+    :iced(_, _) => check(game.tray, limit: glance) is :way(_, _)
+    else => true
+  }
 
-  // A homemade tray may be tangled enough to take seconds, and the player needn't wait.
+  if is_quick { return tell(advise(game)) }
+
+  // A homemade or iced tray may be tangled enough to take seconds, and the player needn't wait.
+  // An iced one's par was found with no limit, so its hints can have none either.
+  limit = if play.address is :own(_) { full_limit } else { no_limit }
   play.say("Looking for a way…")
-  advice = await worker.run(() => advise(game)) else advise(game)
+  advice = await worker.run(() => advise(game, limit: limit)) else advise(game, limit: limit)
   if play.game == game { tell(advice) }
+}
+
+// A search that nobody is waiting for would only use up the battery.
+task drop_hint {
+  restart on play.game
+
+  give.stop()
 }
 
 fn tell(advice: Advice?) {

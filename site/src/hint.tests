@@ -32,18 +32,21 @@ fn slow_hint(tab: BrowserTab) -> Text {
   status(tab)
 }
 
+fn follow_hints(tab: BrowserTab, par: Int) {
+  for left in reverse 1..=par {
+    (way, rest) = slow_hint(tab).replace("Tilt ", "").cut('.')
+    expect rest?.starts_with(" It takes {left} tilt") == true
+    tilt(tab, way)
+  }
+}
+
 test "following the hints serves a homemade tray in par, and so does another way" {
   set_time_limit(240s)
   tab = open_game(tangled)
   expect figure(tab, "par") == "8"
   expect lines(tab).filter(it => not it.starts_with("fizz"))
     == ["Cherry", "Spare", "Spare", "Blueberry", "Spare", "Spare"]
-  for left in reverse 1..=8 {
-    (way, rest) = slow_hint(tab).replace("Tilt ", "").cut('.')
-    expect rest?.starts_with(" It takes {left} tilt") == true
-    tilt(tab, way)
-  }
-
+  follow_hints(tab, 8)
   expect status(tab) == "Served in 8 tilts. That can't be beaten."
   tab.press("r")
   tilt(tab, "up up left right up up left down")
@@ -67,4 +70,27 @@ test "a slow hint is dropped if the game has moved on" {
   tab.press("z")
   wait(1s)
   expect status(tab) == "Undone." and tab.count(css(".aimed")) == 0
+}
+
+test "following the hints serves an iced tray in a par of 17" {
+  set_time_limit(240s)
+  tab = open_game("/?tray=19&ice=1")
+  expect figure(tab, "par") == "17"
+  follow_hints(tab, 17)
+  expect status(tab) == "Served in 17 tilts. That can't be beaten."
+}
+
+test "a hint on ice doesn't give up, though the tray is too tangled for the check's limit" {
+  set_time_limit(240s)
+  tab = open_game("/?surprise=5855&ice=1")
+  expect becomes_true(10s, () => figure(tab, "par") == "21")
+  expect slow_hint(tab).ends_with("It takes 21 tilts from here.")
+}
+
+test "a hint on ice says how far back a dead end began" {
+  tab = open_game("/?tray=2&ice=1")
+  tilt(tab, "up left up")
+  expect slow_hint(tab) == "There's no way to serve it from here. Undo 1 tilt."
+  tab.press("z")
+  expect slow_hint(tab).starts_with("Tilt ")
 }

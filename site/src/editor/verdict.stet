@@ -4,13 +4,10 @@ import worker
 import ../homemade { Homemade, Verdict, judge }
 import ../link
 import ../play
-import ../rules/check { Limit }
+import ../rules/check { glance }
 import ../rules/layout { Layout }
 import ../words
 import ./draft
-
-// Most drafts are settled within this limit, at once. Giving up at it isn't a verdict.
-const glance = Limit { tilts: 0, positions: 500 }
 
 pub view Judge(on.play) {
   // The last slow check to finish, which may be about an earlier draft.

@@ -11,6 +11,9 @@ pub data Limit { tilts: Int, positions: Int }
 // README.md gives this. Lowering it would break links that people have already sent.
 pub const full_limit = Limit { tilts: 8, positions: 20_000 }
 
+// Most trays are settled within this limit, at once. Giving up at it isn't a verdict.
+pub const glance = Limit { tilts: 0, positions: 500 }
+
 // No set can hold more positions than this, so the check never gives up.
 pub const no_limit = Limit { ..full_limit, positions: Size.largest() }
 
