@@ -2,7 +2,8 @@
   --button: clamp(2.25rem, 6vmin, 3.25rem);
   --side: var(--button);
   /* The tray is as large as fits between the sign above it and the message below. */
-  --tallest: max(13rem, 100dvh - 10rem - 2 * var(--button));
+  --reserved: 10rem;
+  --tallest: max(13rem, 100dvh - var(--reserved) - 2 * var(--button));
   display: grid;
   grid-template:
     ". up ." var(--button)
@@ -92,6 +93,11 @@ canvas {
 .tilt-right :global(svg) { rotate: 90deg; }
 .tilt-down :global(svg) { rotate: 180deg; }
 .tilt-left :global(svg) { rotate: 270deg; }
+
+/* The ticket is under the tray here, so there has to be room for its row of buttons too. */
+@media (max-width: 52rem) and (orientation: portrait) {
+  .stage { --reserved: 13rem; }
+}
 
 /* A phone has no width to spare, so the side buttons lie over the rim. */
 @media (max-width: 30rem) {

@@ -1,5 +1,5 @@
 import test_tabs { BrowserTab, TestColor, css, wait }
-import ./player { choose, color_at, is_bare, open_game, status, tilt }
+import ./player { choose, color_at, is_bare, open_game, status, tilt, title }
 
 with test_tabs
 
@@ -129,6 +129,28 @@ test "the tray and its message fit on a phone, either way up" {
     for target in [css(".message"), "Undo"] {
       box = tab.bounding_box(target)
       expect box.y + box.height <= F64(height)
+    }
+  }
+}
+
+test "on a phone, a tall tray leaves the row with Undo in view, whatever the message says" {
+  set_time_limit(120s)
+  (code, keys) = each(
+    ("3x6-A6u0A2-sA2", ""),
+    ("3x6-A6u0A2-sA2", "up"),
+    ("3x6-A6u4A2-B6u4B2-C6u4C2-sA2-sB2-sC2", "up down"),
+    ("4x6-A6u0A2-sA2", ""),
+  )
+
+  tab = open_game("/?own={code}")
+  tilt(tab, keys)
+  expect title(tab) == "Homemade tray"
+  for (width, height) in [(360, 700), (375, 667), (390, 844), (412, 915), (768, 1024)] {
+    tab.resize(width, height)
+    expect not tab.overflows_horizontally(css("html"))
+    for part in [".tray", ".tilt-up", ".tilt-down", ".tilt-left", ".tilt-right", ".tools"] {
+      box = tab.bounding_box(css(part))
+      expect box.x >= 0.0 and box.y >= 0.0 and box.y + box.height <= F64(height)
     }
   }
 }
