@@ -19,7 +19,8 @@ hgroup p, dt {
   text-transform: uppercase;
 }
 
-h2 { margin: 0.15rem 0 0; font: italic 700 1.7rem / 1.15 var(--font-heading); }
+/* Balancing the lines would break an iced special's title in the middle of its date. */
+h2 { margin: 0.15rem 0 0; font: italic 700 1.7rem / 1.15 var(--font-heading); text-wrap: wrap; }
 .tip { margin: 0; font-size: 0.95rem; line-height: 1.45; }
 
 ul { margin: 0; padding: 0; border-top: 2px solid var(--ink); list-style: none; }
