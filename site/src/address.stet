@@ -45,12 +45,16 @@ pub fn Address.ordinary(self) -> Address {
 
 // What comes of asking for this tray on ice.
 pub fn Address.on_ice(self, limit: Limit = no_limit) -> Request {
-  claim if self is :own(_) | :iced(_, _) { result == :bad }
+  claim (result == :bad)
+    == (self is :own(_) | :iced(_, _) or chill(@order(), limit) is :no_fizz | :no_way)
   claim if result is :named(named) {
     named is :iced(ordinary, tray) and ordinary == self and tray.ordinary == @order()
   }
 
   claim if result is :tangled(ordinary) { ordinary == self and limit != no_limit }
+
+  // Neither tray's score or tilts can ever be saved over the other's.
+  claim if result is :named(named) { named.order().filed_as() != @order().filed_as() }
 
   if self is :own(_) | :iced(_, _) { return :bad }
   match chill(@order(), limit) {
