@@ -89,7 +89,9 @@ Call, and about a quarter of the surprises and specials. Should they get some ot
 - The search for its par has no limit, and nor has a hint's. A slow hint says "Looking for a way…".
 - About one surprise or special in a hundred is too tangled on ice for the check's limit. Its button
   may come late, and its address says "Fetching it from the cooler…" while the search goes on.
-  Nothing can be played meanwhile, and Never mind or Escape opens what the plain address would.
+  Nothing can be played meanwhile, and Never mind or Escape opens what the plain address would. That
+  usually takes about a second. The worst of all the surprises, and of the specials to 2037, took 12
+  seconds and nearly a gigabyte on a desktop machine, and a rare hint takes about as much.
 
 ## The keyboard's preview
 
@@ -168,19 +170,26 @@ that moves or knocks a bottle. Every turn that a game plays is proved to satisfy
 - There's a hint for every tray that isn't yet served. A hinted tilt begins a way to serve it in the
   number of tilts that's promised, and no way is shorter. Going back as far as a hint says leads to
   a tray that can be served. It says that there's no way only when there's none, and never gives up
-  on a way of up to 8 tilts. That it never gives up on the game's own trays, and goes back no
-  further than it must, is only tested. Undo itself remembers only 1,000 steps more than the tilts
-  that a tray came back with.
+  on a way of up to 8 tilts, or at all when it's given no limit. That it's given none on ice, never
+  gives up on the game's ordinary trays, and goes back no further than it must, is only tested. Undo
+  itself remembers only 1,000 steps more than the tilts that a tray came back with.
 - Whatever is kept for a tray, it comes back as the same puzzle, and as just what its counted tilts
   make of the start. Those are all of the tilts that were read, or none, and they never serve it.
   Any game that was left unserved comes back exactly from its tilts. Writing them as text, reading
   them, and when they're saved are only tested.
 - Setting out a tray and following an address save nothing, so they can't change a score.
 - No address names a tray or a surprise outside its range, or a special from before 2000 or after
-  the day after the date that it's given as today. Which tray it names, that good addresses are
-  accepted, and finding the player's date are only tested.
+  the day after the date that it's given as today, whether on ice or not. Which tray it names, that
+  good addresses are accepted, that a copied link leads back to its tray, and finding the player's
+  date are only tested.
 - Recording a score never loses or worsens one, or touches another tray's. When it's recorded, and
   saving it, are only tested.
+- An iced tray is the ordinary one with a level less in each bottle that had fizz, and no other
+  change. It can be served with its order sealed, and has the fewest tilts as its par. A tray is
+  denied one only if it's homemade, is on ice already, has no fizz or can't be served on ice. When
+  the button shows is only tested.
+- An iced tray's score and tilts go by a different name from the ordinary tray's. That the page
+  saves under those names, and leaves iced trays out of the 72 stars, is only tested.
 - A draft or a homemade tray keeps every limit, whether it came from an edit, an address or storage.
   An edit is refused just when its result would break one. What each edit does, and which reason is
   given, are only tested.
@@ -205,7 +214,7 @@ has played those same turns itself.
 
 - Whole turns also agree with a separate, plain model in which the bottles move together. That
   checks the referee's reading of the rules as well as the code's.
-- On the game's own trays, par is the fewest tilts possible, by the real search and by trying every
+- On the game's ordinary trays, par is the fewest tilts possible, by the real search and by trying every
   series of tilts. Every tray has an order, and every one but the first needs an eruption. All 24 on
   the menu are searched in full, and so is a sample of the made-up ones. That making one up comes to
   an end, with a solution that passes the check, is seen in that sample. It was also seen once,
@@ -221,16 +230,19 @@ has played those same turns itself.
   scores, kept trays, two tabs, Back and Forward, Copy link, the fit in windows from 320 pixels
   wide, and sample pixels of the canvas. When each sound is due is tested, but nobody has listened
   to them.
+- On ice: which of the 24 have an iced version, par by a second search, the button, the wait for a
+  tangled address, and an iced and an ordinary tray played at once in two tabs.
 - The editor by mouse, touch and keyboard, its fit, its slow checks, the kept draft, and Your trays.
 
 ## The code
 
 In site/src, rules/ has the rules, the inventor and its search, the check, and layouts with their
 edits and codes, with no vars or views. homemade.stet gives a layout its verdict, yours.stet keeps
-Your trays, and editor/ is the editor. menu.stet has the trays, as diagrams. play.stet holds the
-game, which changes at once, and show.stet lets the screen catch up by way of playback.stet.
-kept.stet has the rules for coming back to a tray, and progress.stet does the saving. address.stet
-reads and writes addresses. paint/ draws the canvas, and app.stet puts the page together.
+Your trays, and editor/ is the editor. menu.stet has the trays, as diagrams. ice.stet puts one on
+ice, and cooler.stet runs that search in the background. play.stet holds the game, which changes at
+once, and show.stet lets the screen catch up by way of playback.stet. kept.stet has the rules for
+coming back to a tray, and progress.stet does the saving. address.stet reads and writes addresses.
+paint/ draws the canvas, and app.stet puts the page together.
 
 Of Stet's own parts, it uses the look, icons, dialog, shortcuts, extra/undo and extra/gestures. It
 leaves toasts, because a message has to stay under the tray until the next tilt, and tooltips,
