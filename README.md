@@ -214,11 +214,11 @@ has played those same turns itself.
 
 - Whole turns also agree with a separate, plain model in which the bottles move together. That
   checks the referee's reading of the rules as well as the code's.
-- On the game's ordinary trays, par is the fewest tilts possible, by the real search and by trying every
-  series of tilts. Every tray has an order, and every one but the first needs an eruption. All 24 on
-  the menu are searched in full, and so is a sample of the made-up ones. That making one up comes to
-  an end, with a solution that passes the check, is seen in that sample. It was also seen once,
-  outside the tests, for all 99,999 surprises and every special from 2000 to 2037.
+- On the game's ordinary trays, par is the fewest tilts possible, by the real search and by trying
+  every series of tilts. Every tray has an order, and every one but the first needs an eruption. All
+  24 on the menu are searched in full, and so is a sample of the made-up ones. That making one up
+  comes to an end, with a solution that passes the check, is seen in that sample. It was also seen
+  once, outside the tests, for all 99,999 surprises and every special from 2000 to 2037.
 - Following the hints serves a tray, and they find the nearest way back from a dead end.
 - The animation starts and ends as the rules say, it agrees with the preview, and each tag is up
   while its bottle waits. A bottle's "+1" signs add up to the fizz that it gains. After every event
