@@ -166,49 +166,54 @@ that moves or knocks a bottle. Every turn that a game plays is proved to satisfy
   tray is always what its counted tilts have made of the puzzle's.
 - A player who follows a puzzle's solution serves it, within par and for three stars. That there is
   a solution is checked each time a puzzle is made, by playing it out: at build time for the menu,
-  and in the page for the rest. What's proved is that no puzzle gets past that check.
-- There's a hint for every tray that isn't yet served. A hinted tilt begins a way to serve it in the
-  number of tilts that's promised, and no way is shorter. Going back as far as a hint says leads to
-  a tray that can be served. It says that there's no way only when there's none, and never gives up
-  on a way of up to 8 tilts, or at all when it's given no limit. That it's given none on ice, never
-  gives up on the game's ordinary trays, and goes back no further than it must, is only tested. Undo
-  itself remembers only 1,000 steps more than the tilts that a tray came back with.
-- Whatever is kept for a tray, it comes back as the same puzzle, and as just what its counted tilts
-  make of the start. Those are all of the tilts that were read, or none, and they never serve it.
-  Any game that was left unserved comes back exactly from its tilts. Writing them as text, reading
-  them, and when they're saved are only tested.
-- Setting out a tray and following an address save nothing, so they can't change a score.
+  and in the page for the rest. What's proved is that no puzzle can be made without passing that
+  check. That par can't be beaten is proved for iced and homemade trays, and tested for the others.
+- There's a hint for every tray that's still in play. A hinted tilt begins a way to serve it in the
+  number of tilts that's promised, and no way is shorter.
+- A hint says that there's no way only when there's none, and never misses a way of up to 8 tilts.
+  It can give up on a longer one only if its search has a limit. That hints never give up on the
+  game's own trays, on ice or not, is only tested.
+- Going back as many tilts as a hint says leads to a tray that can be served. That it's no further
+  than needed is only tested. Undo may not reach that far in a very long game, since it remembers
+  only 1,000 steps more than the tilts that a tray came back with.
+- A game that was left unserved comes back exactly from its tilts. Whatever is kept for a tray, it
+  comes back with all of the tilts that were read or with none, and they never serve it. Writing
+  them as text, reading them, and when they're saved are only tested.
+- Following an address saves nothing, and nor does bringing back a tray's kept tilts, so neither can
+  change a score.
 - No address names a tray or a surprise outside its range, or a special from before 2000 or after
-  the day after the date that it's given as today, whether on ice or not. Which tray it names, that
-  good addresses are accepted, that a copied link leads back to its tray, and finding the player's
-  date are only tested.
+  tomorrow, whether on ice or not. Which tray it names, that good addresses are accepted, that a
+  copied link leads back to its tray, and finding the player's date are only tested.
 - Recording a score never loses or worsens one, or touches another tray's. When it's recorded, and
   saving it, are only tested.
 - An iced tray is the ordinary one with a level less in each bottle that had fizz, and no other
   change. It can be served with its order sealed, and has the fewest tilts as its par. A tray is
   denied one only if it's homemade, is on ice already, has no fizz or can't be served on ice. When
   the button shows is only tested.
-- An iced tray's score and tilts go by a different name from the ordinary tray's. That the page
-  saves under those names, and leaves iced trays out of the 72 stars, is only tested.
+- An iced tray has a different name to be saved under from the ordinary tray's. That the page saves
+  its score and tilts under that name, and leaves it out of the 72 stars, is only tested.
 - A draft or a homemade tray keeps every limit, whether it came from an edit, an address or storage.
   An edit is refused just when its result would break one. What each edit does, and which reason is
   given, are only tested.
 - A homemade tray can be served with its order sealed, isn't served to begin with, and has the
-  fewest tilts as its par. No tray that takes from 1 to 8 tilts is denied a par. That longer ones
-  get theirs, such as One for the Road, is only tested.
-- Each verdict is true, and the first two come whenever they apply. "It needs no eruption" goes with
-  a par exactly when some way that short leaves every bottle sealed. The wording, and that the
-  verdict shown is the present draft's, are only tested.
+  fewest tilts as its par. No tray that takes from 1 to 8 tilts is denied a par, but a longer one
+  may be. That a copy of One for the Road gets its par of 9 is only tested.
+- The editor says "Give a bottle a coaster." and "It's served already." just when they apply, and
+  "It can't be served." only when that's so. "It needs no eruption." goes with a par exactly when
+  some way that short leaves every bottle sealed. The wording, and that the verdict shown is the
+  present draft's, are only tested.
+- A tray that's "too tangled to check" can't be served in 8 tilts or fewer. It isn't proved that the
+  check goes on to 20,000 different positions, and REVIEWS.md has trays on which it stops sooner.
 - A layout's code reads back as exactly that layout, so no two share one. Putting it in an address,
   taking it out, and filing scores and tilts under it are only tested.
 - With up to three bottles in the order, each has a flavor that no other bottle has.
-- No edit, undo or redo in the editor, and none of its keys, shows or keeps a change to a game, or
-  records a score. That its buttons call those, and that keys don't get past it, is only tested.
+- No key in the editor, and no edit, undo or redo that one makes, records a score, changes a tray's
+  kept tilts or changes the game's picture. That the same goes for its buttons and for Edit a copy,
+  and that no key gets through to the game, is only tested.
 
-Outside a turn, the proofs are about calls that return, and don't rule out a panic. They stop short
-of the page: nothing is proved about which game a key or a button acts on, or about what's drawn.
-`stet prove` lists it as assumed that the turns which a claim replays return. The game or the search
-has played those same turns itself.
+Only a turn is proved to end without a panic. The other proofs say what's true if the code finishes,
+and `stet prove` lists that as assumed. They also stop short of the page: nothing is proved about
+which game a key or a button acts on, or about what's drawn.
 
 ## What's only tested
 
