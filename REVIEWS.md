@@ -56,3 +56,46 @@ picked out the hard iced and homemade trays below. No wrong turn, par or score w
   up 510 times, it says "Undo 1,023 tilts.", and Undo stops with 23 left. Restart is the way out.
 - **Six of the menu's trays have no iced version,** as README.md says. The model agrees that none of
   them can be served on ice.
+
+## 2027-01-09, a second look, at f1e3c1d
+
+**What was tried.** The built page in Chromium, where the first review didn't look: phones on their
+side, a tablet, large text, dark and high-contrast modes, five locales and far time zones, blocked
+storage, a dropped connection, double clicks, a finger held down while the game changes, 500
+homemade trays, and an address with a very large check. About 1,400 random actions in two tabs, on
+ordinary, iced and homemade trays, matched a separate model of README.md in position, Tilts, Best
+and Your trays. No wrong turn, par or score was found, and no lost data. The three bugs are all in
+what's shown, and touch and high contrast were emulated.
+
+### Bugs, worst first
+
+1. **On a phone held on its side, what a hint says is off the screen.**
+   - Input: `?tray=2` in a 750 by 342 window with touch. Tilt up, left and up, and tap Hint.
+   - Right: "There's no way to serve it from here. Undo 3 tilts." is in view, since that's all the
+     hint gives. README.md gives "the fit in windows from 320 pixels wide", and no least height.
+   - Seen: Hint seems to do nothing. The words lie from 346 to 364 pixels down, and the player has
+     to know to scroll for them. It's the same at 800 by 280, they're cut in half at 667 by 331,
+     and 844 by 390 fits.
+   - Likewise in the editor, at 800 by 280. Edit a copy of that tray, choose A2 and tap Add glass.
+     README.md says that an edit is refused "with the reason", but the reason is off the screen.
+
+2. **In a light high-contrast theme, the Sound button and the present tray's name can't be read.**
+   - Input: `?tray=2` with `forced-colors: active`, a light theme and the sound on. Then open Menu.
+   - Right: both are as plain as their neighbors, since a player turns that mode on to see them.
+   - Seen: the Sound button is cream on white, and all but invisible. In the menu, "Sticky Business"
+     is white on pale yellow.
+
+3. **"There's no such tray." is still said after the player chooses a tray that exists.**
+   - Input: in a fresh browser, open `?tray=99`. Open Menu, and choose First Order.
+   - Right: "Drag the tray and let go to tilt it, or use the arrows.", as after choosing Chain
+     Reaction there. README.md gives the other message only to a bad address.
+   - Seen: it still says "There's no such tray.", even if First Order is chosen again. A tilt clears
+     it.
+
+### Known gaps, for the owner to decide
+
+- **If the connection drops, a slow search freezes the page.** Open `?surprise=7642`, cut it off
+  from the server, and serve it by up, down, up, down, right and down. The page stood still for
+  about 9 seconds. On `?tray=22&ice=1` with the background script out of reach, a hint after down,
+  left, left, up, right and down froze it for 6 seconds. With the connection up, neither held the
+  page for a tenth of a second. README.md doesn't say what should happen offline.
