@@ -1,5 +1,7 @@
-import test_tabs { css }
+import test_tabs { becomes_true, css }
+import ./editor/maker
 import ./player { figure, layout, lines, open_game, status, tilt, title }
+import ./words
 
 const first_order = "/?own=4x4-C4u0C2-gA1-gD2"
 
@@ -73,4 +75,27 @@ test "the plain address never opens a homemade tray, and Next tray is a surprise
   expect title(tab) == "Homemade tray" and figure(tab, "best") == "3"
   tab.visit("/")
   expect title(tab) == "First Order"
+}
+
+test "a tray is too tangled only once the check has met 20,000 different positions" {
+  set_time_limit(120s)
+  for (text, said) in [
+    ("5x5-E1d0A5-D2u0D1-A3u3-A2d3-gE3-gB4-gE5", "Par 17."),
+    ("4x4-C2r0A1-B3u3-A3l2-B1l4-D3l3-D1d2-gC1-gB2-gC3-gB4-gC4", "It can't be served."),
+    ("5x5-E4l0E2-D2u0E3-D1d1-B3r1-gA1-gC3-gB4-gD4", "It's too tangled to check."),
+  ] {
+    expect code.read(text).map(it => words.of_verdict(judge(it))) == said
+  }
+}
+
+test "a tray of 17 tilts gets its par in the editor, and its address opens" with test_tabs {
+  set_time_limit(120s)
+  text = "5x5-E1d0A5-D2u0D1-A3u3-A2d3-gE3-gB4-gE5"
+  tab = maker.open_draft(text)
+  expect becomes_true(10s, () => maker.verdict(tab) != "Checking…")
+  expect maker.verdict(tab) == "Par 17."
+  tab.visit("/?own={text}")
+  expect title(tab) == "Homemade tray" and figure(tab, "par") == "17"
+  tilt(tab, "right up up left down down down up right down down left up up up right left")
+  expect tab.attribute(css(".stamp .stars"), "aria-label") == "3 of 3 stars"
 }
