@@ -1,6 +1,8 @@
 // The verdict on a tray that a player has made, and the puzzle that it becomes if it has a par.
 import ./menu { Order }
-import ./rules/check { Limit, cannot_be_served, check, full_limit, has_sealed_way, takes_at_least }
+import ./rules/check {
+  Limit, cannot_be_served, check, full_limit, has_sealed_way, is_too_tangled, takes_at_least,
+}
 import ./rules/code
 import ./rules/layout { Layout }
 import ./rules/puzzle { Puzzle }
@@ -27,6 +29,7 @@ pub fn judge(layout: Layout, limit: Limit = full_limit) -> Verdict {
 
   claim if result == :no_way { cannot_be_served(tray) }
   claim if result == :too_tangled { takes_at_least(tray, limit.tilts + 1) }
+  claim if result == :too_tangled { is_too_tangled(tray, limit) }
 
   if not layout.tray.bottles.any(bottle => bottle.is_ordered()) { return :no_order }
   if layout.tray.is_served() { return :served }
@@ -45,6 +48,13 @@ pub fn Homemade.of(layout: Layout) -> Homemade? {
 
   // No tray that takes from one to eight tilts is ever turned away.
   claim if result is none { layout.tray.is_served() or takes_at_least(layout.tray, 9) }
+
+  // Nor is a longer one, unless it's past the check's limit.
+  claim if result is none {
+    layout.tray.is_served()
+      or cannot_be_served(layout.tray)
+      or is_too_tangled(layout.tray, full_limit)
+  }
 
   :par(made, _) = judge(layout) else return none
   made

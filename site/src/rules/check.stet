@@ -1,5 +1,5 @@
 // Finds the fewest tilts that serve any tray, or that none will, with a limit on the work.
-import ./grid { Direction }
+import ./grid { Cell, Direction }
 import ./search { Route, is_true_route }
 import ./tray { Tray }
 import ./turn { is_solution, replay, tray_after_tilts }
@@ -27,6 +27,8 @@ pub fn check(start: Tray, limit: Limit = full_limit) -> Finding {
     :too_tangled => takes_at_least(start, limit.tilts + 1) and limit != no_limit
   }
 
+  claim if result == :too_tangled { is_too_tangled(start, limit) }
+
   claim if result is :way(tilts, needs_eruption) {
     needs_eruption != has_sealed_way(start, tilts.size)
   }
@@ -48,6 +50,7 @@ pub fn check(start: Tray, limit: Limit = full_limit) -> Finding {
     }
 
     if frontier.depth >= limit.tilts and frontier.seen.size > limit.positions {
+      prove has_over(limit.positions, frontier.seen, start, frontier.depth)
       return :too_tangled
     }
 
@@ -61,6 +64,44 @@ pub spec fn takes_at_least(start: Tray, count: Int) -> Bool {
 
 pub spec fn cannot_be_served(start: Tray) -> Bool {
   every tilts: List<Direction> { not is_solution(start, tilts) }
+}
+
+// At some depth that the limit allows, there's no way yet and there are too many positions.
+pub spec fn is_too_tangled(start: Tray, limit: Limit) -> Bool {
+  any depth: Int, positions: Set<Tray> {
+    depth >= limit.tilts
+      and takes_at_least(start, depth + 1)
+      and has_over(limit.positions, positions, start, depth)
+  }
+}
+
+// These are more than `count` really different positions, and each lies within `depth` tilts.
+spec fn has_over(count: Int, positions: Set<Tray>, start: Tray, depth: Int) -> Bool {
+  positions.size > count
+    and every tray in positions { lies_within(start, depth, tray) }
+    and every a in positions {
+      every b in positions { a == b or not is_same_position(a, b) }
+    }
+}
+
+// A lost tray is a dead end, and isn't counted.
+spec fn lies_within(start: Tray, depth: Int, tray: Tray) -> Bool {
+  (tray == start or not tray.is_spoiled()) and any tilts: List<Direction> {
+    tilts.size <= depth and tray_after_tilts(start, tilts) == some(tray)
+  }
+}
+
+// Each bottle has the same square, and is either empty in both or sealed with the same fizz. The
+// same squares have syrup.
+spec fn is_same_position(a: Tray, b: Tray) -> Bool {
+  a.bottles.size == b.bottles.size
+    and every i, one in a.bottles {
+      other = b.bottles[i]
+      one.cell == other.cell
+        and one.is_sealed == other.is_sealed
+        and (not one.is_sealed or one.fizz == other.fizz)
+    }
+    and every cell: Cell { a.syrup.has(cell) == b.syrup.has(cell) }
 }
 
 // Whether some way of just so many tilts leaves every bottle sealed, even the spares.
@@ -83,6 +124,7 @@ type Frontier { start: ProofOnly<Tray>, depth: Int, seen: Set<Tray>, routes: Lis
   claim every route in @routes { is_true_route(@start, route) and route.tilts.size == @depth }
   claim every tray in @seen { is_among(@routes, tray) or is_done_with(@seen, tray) }
   claim every tilts: List<Direction> { tilts.size > @depth or ends_in(@seen, @start, tilts) }
+  claim every tray in @seen { lies_within(@start, @depth, tray) }
 
 spec fn is_among(routes: [Route], tray: Tray) -> Bool {
   any route in routes { route.tray == tray }
@@ -119,6 +161,7 @@ fn Frontier.advance(edit self) {
     invariant every k in 0..done { is_done_with(@seen, @routes[k].tray) }
     invariant every tray in old @seen { @seen.has(tray) }
     invariant every tray in @seen { (old @seen).has(tray) or is_among(further, tray) }
+    invariant every tray in @seen { (old @seen).has(tray) or not tray.is_spoiled() }
     invariant every next in further {
       is_true_route(@start, next) and next.tilts.size == @depth + 1
     }
@@ -143,6 +186,7 @@ fn new_routes(start: ProofOnly<Tray>, route: Route, edit seen: Set<Tray>) -> Lis
   claim every direction: Direction { ends_in(seen, route.tray, [direction]) }
   claim every tray in old seen { seen.has(tray) }
   claim every tray in seen { (old seen).has(tray) or is_among(result, tray) }
+  claim every tray in seen { (old seen).has(tray) or not tray.is_spoiled() }
   claim every next in result {
     is_true_route(start, next) and next.tilts.size == route.tilts.size + 1
   }
