@@ -124,7 +124,9 @@ Call, and about a quarter of the surprises and specials. Should they get some ot
   Play it and Copy link work only while the draft has a par.
 - **The check's limit.** It tries all that one tilt can do, then all that two can, and so on. It
   always goes as far as 8 tilts. After that it gives up once it has met more than 20,000 different
-  positions, which it counts before each further tilt. Time plays no part.
+  positions, which it counts before each further tilt. Two are the same if each bottle has the same
+  square and is either empty in both or sealed with the same fizz, and the same squares have syrup.
+  A lost tray isn't counted, and time plays no part.
 
 ## Homemade trays
 
@@ -202,8 +204,8 @@ that moves or knocks a bottle. Every turn that a game plays is proved to satisfy
   "It can't be served." only when that's so. "It needs no eruption." goes with a par exactly when
   some way that short leaves every bottle sealed. The wording, and that the verdict shown is the
   present draft's, are only tested.
-- A tray that's "too tangled to check" can't be served in 8 tilts or fewer. It isn't proved that the
-  check goes on to 20,000 different positions, and REVIEWS.md has trays on which it stops sooner.
+- A tray is "too tangled to check" only if, at some depth of 8 tilts or more, there's no way yet and
+  over 20,000 really different positions can be reached.
 - A layout's code reads back as exactly that layout, so no two share one. Putting it in an address,
   taking it out, and filing scores and tilts under it are only tested.
 - With up to three bottles in the order, each has a flavor that no other bottle has.

@@ -104,7 +104,7 @@ test "a tangled tray's address opens after a wait, in which nothing can be playe
 
 test "a tangled tray that turns out to have no way is a bad address" {
   set_time_limit(120s)
-  tab = open_game("/?surprise=74009&ice=1")
+  tab = open_game("/?surprise=41&ice=1")
   expect becomes_true(10s, () => status(tab) == "There's no such tray.")
   expect title(tab) == "First Order" and tab.address() == "/?tray=1"
 }

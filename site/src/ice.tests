@@ -36,7 +36,7 @@ test "and so it is for a run of surprises" {
 
 test "a tray that's too tangled for the check's limit may have a way on ice, or may not" {
   set_time_limit(120s)
-  for (number, par) in [(5855, some(21)), (74_009, none)] {
+  for (number, par) in [(5855, some(21)), (41, none)] {
     ordinary = specials.surprise(number)
     expect chill(ordinary, full_limit) == :too_tangled and par_on_ice(ordinary) == par
   }

@@ -1,7 +1,7 @@
 // A turn laid out in time, so that it can be watched. The rules have already decided everything,
 // and this only says when each thing is seen to happen. Times are in seconds from the tilt.
 import ./rules/bottle { Bottle }
-import ./rules/grid { Cell, Direction }
+import ./rules/grid { Cell, Direction, in_reading_order }
 import ./rules/queue { Tag, are_true_tags, tags_after }
 import ./rules/slide { Slide }
 import ./rules/tray { Tray }
@@ -110,7 +110,7 @@ pub fn Playback.syrup_at(self, time: F64) -> List<Cell> {
     }
   }
 
-  syrup
+  in_reading_order(syrup)
 }
 
 // The bottles that are waiting to erupt, each with its place among all of this turn's eruptions.

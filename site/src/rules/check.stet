@@ -50,7 +50,13 @@ pub fn check(start: Tray, limit: Limit = full_limit) -> Finding {
     }
 
     if frontier.depth >= limit.tilts and frontier.seen.size > limit.positions {
-      prove has_over(limit.positions, frontier.seen, start, frontier.depth)
+      prove every a in frontier.seen {
+        every b in frontier.seen { a == b or not is_same_position(a, b) }
+      } by {
+        is_counted_once(start, frontier.depth, a, b)
+      }
+
+      prove is_tangle(start, limit, frontier.depth, frontier.seen.keys())
       return :too_tangled
     }
 
@@ -66,21 +72,19 @@ pub spec fn cannot_be_served(start: Tray) -> Bool {
   every tilts: List<Direction> { not is_solution(start, tilts) }
 }
 
-// At some depth that the limit allows, there's no way yet and there are too many positions.
 pub spec fn is_too_tangled(start: Tray, limit: Limit) -> Bool {
-  any depth: Int, positions: Set<Tray> {
-    depth >= limit.tilts
-      and takes_at_least(start, depth + 1)
-      and has_over(limit.positions, positions, start, depth)
-  }
+  any depth: Int, positions: List<Tray> { is_tangle(start, limit, depth, positions) }
 }
 
-// These are more than `count` really different positions, and each lies within `depth` tilts.
-spec fn has_over(count: Int, positions: Set<Tray>, start: Tray, depth: Int) -> Bool {
-  positions.size > count
+// `depth` is as far as the limit's tilts, and no way is that short. Yet more really different
+// positions lie within it than the limit allows.
+spec fn is_tangle(start: Tray, limit: Limit, depth: Int, positions: [Tray]) -> Bool {
+  depth >= limit.tilts
+    and takes_at_least(start, depth + 1)
+    and positions.size > limit.positions
     and every tray in positions { lies_within(start, depth, tray) }
-    and every a in positions {
-      every b in positions { a == b or not is_same_position(a, b) }
+    and every i in 0..positions.size {
+      every j in 0..i { not is_same_position(positions[i], positions[j]) }
     }
 }
 
@@ -201,6 +205,17 @@ fn new_routes(start: ProofOnly<Tray>, route: Route, edit seen: Set<Tray>) -> Lis
   }
 
   routes
+}
+
+// Tilting changes nothing but the position, so the check never counts one twice.
+proof fn is_counted_once(start: Tray, depth: Int, a: Tray, b: Tray) {
+  require lies_within(start, depth, a) and lies_within(start, depth, b)
+  claim a == b or not is_same_position(a, b)
+
+  if is_same_position(a, b) {
+    same_members_sorted(a.syrup, b.syrup, (x, y) => (x.row, x.column) < (y.row, y.column))
+    prove a.bottles == b.bottles
+  }
 }
 
 // Once every position within `depth` tilts is done with, those within one more have all been seen.

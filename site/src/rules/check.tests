@@ -1,3 +1,4 @@
+import ./code
 import ./helpers { crowded_tray, fewest_tilts, tray_of }
 
 // Nothing can reach the corner, but the bottles can end up in a great many ways.
@@ -28,6 +29,15 @@ test "it gives up only when it's past both parts of its limit" {
   // There are four positions within one tilt, and eleven within two.
   expect check(tray, limit: Limit { tilts: 0, positions: 10 }) == :too_tangled
   expect check(tray, limit: Limit { tilts: 0, positions: 11 }) is :way(_, _)
+}
+
+test "a position counts once, in whatever order its syrup was spilled" {
+  set_time_limit(120s)
+
+  // This tray has 5,443 positions in all.
+  layout = code.read("4x4-C2r0A1-B3u3-A3l2-B1l4-D3l3-D1d2-gC1-gB2-gC3-gB4-gC4") else panic("unread")
+  expect check(layout.tray, limit: Limit { tilts: 0, positions: 5443 }) == :no_way
+  expect check(layout.tray, limit: Limit { tilts: 0, positions: 5442 }) == :too_tangled
 }
 
 test "a tray with too many positions is too tangled" {

@@ -39,6 +39,37 @@ pub fn Cell.lead(self, direction: Direction) -> Int {
   }
 }
 
+pub spec fn are_distinct(cells: [Cell]) -> Bool {
+  every i in 0..cells.size {
+    every j in 0..i { cells[j] != cells[i] }
+  }
+}
+
+pub fn has_twice(cells: [Cell]) -> Bool {
+  claim result == not are_distinct(cells)
+
+  any i in 0..cells.size {
+    any j in 0..i { cells[j] == cells[i] }
+  }
+}
+
+pub spec fn is_in_reading_order(cells: [Cell]) -> Bool {
+  every i in 0..cells.size {
+    every j in 0..i {
+      (cells[j].row, cells[j].column) < (cells[i].row, cells[i].column)
+    }
+  }
+}
+
+pub fn in_reading_order(cells: [Cell]) -> List<Cell> {
+  proved require are_distinct(cells)
+  claim is_in_reading_order(result)
+  claim if is_in_reading_order(cells) { result == cells }
+  claim every cell: Cell { result.has(cell) == cells.has(cell) }
+
+  cells.sorted_by(cell => (cell.row, cell.column))
+}
+
 claim every direction: Direction {
   opposite(direction).dx == -direction.dx and opposite(direction).dy == -direction.dy
 }

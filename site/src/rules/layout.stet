@@ -1,6 +1,6 @@
 // The trays that a player may make.
 import ./bottle { Bottle }
-import ./grid { Cell }
+import ./grid { Cell, are_distinct, has_twice, in_reading_order, is_in_reading_order }
 import ./tray { Floor, Side, Tray }
 
 // What someone has asked for, which may break any limit.
@@ -31,11 +31,11 @@ pub table Refusal   | reason: Str {
   stacked_syrup     | "There's syrup there already."
 }
 
-// A tray that keeps every limit. Its glasses and syrup are in reading order, so two layouts that
-// look the same are equal.
+// A tray that keeps every limit. Its glasses are in reading order, as any tray's syrup is, so two
+// layouts that look the same are equal.
 pub type Layout { pub readonly tray: Tray }
   claim keeps_limits(Plan.of(@tray))
-  claim is_in_reading_order(@tray.floor.glasses) and is_in_reading_order(@tray.syrup)
+  claim is_in_reading_order(@tray.floor.glasses)
 
 pub spec fn keeps_limits(plan: Plan) -> Bool {
   3 <= plan.columns <= 6
@@ -60,20 +60,6 @@ pub spec fn keeps_limits(plan: Plan) -> Bool {
 
 spec fn is_clear(plan: Plan, cell: Cell) -> Bool { plan.has(cell) and not plan.glasses.has(cell) }
 
-spec fn are_distinct(cells: [Cell]) -> Bool {
-  every i in 0..cells.size {
-    every j in 0..i { cells[j] != cells[i] }
-  }
-}
-
-spec fn is_in_reading_order(cells: [Cell]) -> Bool {
-  every i in 0..cells.size {
-    every j in 0..i {
-      (cells[j].row, cells[j].column) < (cells[i].row, cells[i].column)
-    }
-  }
-}
-
 // This is the only way to make a layout, whether it comes from an edit, an address or storage.
 pub fn Layout.of(plan: Plan) -> Layout fails Refusal {
   claim succeeds == keeps_limits(plan)
@@ -86,7 +72,7 @@ pub fn Layout.of(plan: Plan) -> Layout fails Refusal {
     glasses: in_reading_order(plan.glasses),
   }
 
-  tray = Tray.of(floor, plan.bottles, syrup: in_reading_order(plan.syrup))
+  tray = Tray.of(floor, plan.bottles, syrup: plan.syrup)
   Layout { tray: tray else panic("each bottle has room") }
 }
 
@@ -131,25 +117,8 @@ fn any_is(plan: Plan, is_such: fn(Cell) -> Bool) -> Bool {
     or plan.bottles.any(it => is_such(it.cell) or (it.coaster is some(cell) and is_such(cell)))
 }
 
-fn has_twice(cells: [Cell]) -> Bool {
-  claim result == not are_distinct(cells)
-
-  any i in 0..cells.size {
-    any j in 0..i { cells[j] == cells[i] }
-  }
-}
-
 fn has_shared_coaster(bottles: [Bottle]) -> Bool {
   any i, bottle in bottles {
     bottle.is_ordered() and any j in 0..i { bottles[j].coaster == bottle.coaster }
   }
-}
-
-fn in_reading_order(cells: [Cell]) -> List<Cell> {
-  proved require are_distinct(cells)
-  claim is_in_reading_order(result)
-  claim if is_in_reading_order(cells) { result == cells }
-  claim every cell: Cell { result.has(cell) == cells.has(cell) }
-
-  cells.sorted_by(cell => (cell.row, cell.column))
 }

@@ -34,7 +34,7 @@ pub fn Search.next(edit self) -> Route? {
   route
 }
 
-// All that can differ between two trays in one search. The order of the spills doesn't count.
+// All that can differ between two trays in one search.
 fn fingerprint(tray: Tray) -> Text {
   var text = ""
   for bottle in tray.bottles {
@@ -43,9 +43,7 @@ fn fingerprint(tray: Tray) -> Text {
     )
   }
 
-  for square in tray.syrup.map(cell => cell.row * 10 + cell.column).sorted() {
-    text.add(" {square}")
-  }
+  for square in tray.syrup.map(cell => cell.row * 10 + cell.column) { text.add(" {square}") }
 
   text
 }

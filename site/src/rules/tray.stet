@@ -1,7 +1,7 @@
 // A tray and what lies on it. Only this file can change one, so the claims below hold for every
 // tray in the game.
 import ./bottle { Bottle }
-import ./grid { Cell, Direction }
+import ./grid { Cell, Direction, are_distinct, has_twice, in_reading_order, is_in_reading_order }
 import ./referee { is_free_run, is_lawful_push, is_within }
 import ./slide { Force, Slide, Stop }
 
@@ -34,6 +34,10 @@ pub type Tray {
   claim every bottle in @bottles { @floor.is_open(bottle.cell) }
   claim are_apart(@bottles)
 
+  // A position can be written in only one way, however it came about, so `==` tells two apart.
+  claim is_in_reading_order(@syrup)
+  claim every bottle in @bottles { bottle.is_sealed or bottle.fizz == 0 }
+
   // No change, even one that's added later, moves a glass, wipes up syrup, reseals a bottle or lets
   // the fizz out of a sealed one.
   claim every method { is_irreversible(old self, self) }
@@ -53,10 +57,15 @@ fn are_apart(bottles: [Bottle]) -> Bool {
   }
 }
 
-// Returns none if a bottle has no room where it's been put.
+// Returns none if a bottle has no room where it's been put, an empty one has fizz, or a square has
+// syrup twice.
 pub fn Tray.of(floor: Floor, bottles: [Bottle], syrup: [Cell] = []) -> Tray? {
   if not bottles.all(bottle => floor.is_open(bottle.cell)) or not are_apart(bottles) { return none }
-  Tray { floor, bottles, syrup }
+  if bottles.any(bottle => not bottle.is_sealed and bottle.fizz > 0) or has_twice(syrup) {
+    return none
+  }
+
+  Tray { floor, bottles, syrup: in_reading_order(syrup) }
 }
 
 pub fn Tray.is_served(self) -> Bool {
@@ -181,6 +190,8 @@ pub fn Tray.spill(edit self, slide: Slide) {
     cell = slide.from.moved(slide.direction, squares: n)
     if not @syrup.has(cell) { @syrup.push(cell) }
   }
+
+  @syrup = in_reading_order(@syrup)
 }
 
 // The bottles that are ready to erupt, in the order that they'll go.

@@ -66,6 +66,10 @@ pub fn replay(take tray: Tray, tilts: [Direction]) -> Tray {
 
 // The same for claims, in which it's none if a turn would never return.
 pub spec fn tray_after_tilts(start: Tray, tilts: [Direction]) -> Tray? {
+  claim if result is some(end) {
+    end.floor == start.floor and are_same_bottles(start.bottles, end.bottles)
+  }
+
   last = tilts.last() else return start
   turned(try tray_after_tilts(start, tilts[..tilts.size - 1]), last)
 }
