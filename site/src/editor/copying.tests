@@ -1,0 +1,47 @@
+// Edit a copy, and when it asks first.
+import test_tabs { BrowserTab, css }
+import ../player { open_game }
+import ./maker { at, edit_a_copy, kept, make_a_tray, shown, square, undo, verdict }
+
+with test_tabs
+
+const sticky_business = "5x4-B2d1D2-A2u4-gC1-gB3"
+
+fn is_asking(tab: BrowserTab) -> Bool { tab.is_visible("Replace your draft?") }
+
+test "Edit a copy asks before it replaces a draft, and Keep it or Escape changes nothing" {
+  set_time_limit(120s)
+  tab = open_game("/?tray=2")
+  make_a_tray(tab)
+  at(tab, "C3", ["Add bottle", "Close"])
+  edit_a_copy(tab)
+  expect is_asking(tab) and kept(tab) == "5x5-C3u0"
+  if each(true, false) { tab.click("Keep it") } else { tab.press("escape") }
+  expect not is_asking(tab) and tab.is_focused("Edit a copy") and not tab.is_visible(css(".editor"))
+  tab.reload()
+  make_a_tray(tab)
+  expect shown(tab) == "A tray of 5 columns and 5 rows. Bottle 1 at C3, cap up."
+  tab.click("Close")
+  edit_a_copy(tab)
+  tab.click("Replace")
+  expect kept(tab) == sticky_business and verdict(tab) == "Par 2." and tab.is_focused(square("A1"))
+  tab.click(undo)
+  expect kept(tab) == "5x5-C3u0"
+}
+
+test "it doesn't ask about a bare draft, the same tray or one that's in Your trays" {
+  set_time_limit(120s)
+  tab = open_game("/?tray=2")
+  edit_a_copy(tab)
+  expect not is_asking(tab) and kept(tab) == sticky_business
+  tab.click("Close")
+  edit_a_copy(tab)
+  expect not is_asking(tab)
+  tab.click("Play it")
+  tab.visit("/?tray=6")
+  edit_a_copy(tab)
+  expect not is_asking(tab) and tab.is_visible(css(".editor")) and kept(tab) != sticky_business
+  tab.visit("/?tray=1")
+  edit_a_copy(tab)
+  expect is_asking(tab)
+}
