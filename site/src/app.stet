@@ -1,5 +1,6 @@
 import icons { Icon }
 import ./cooler { Fetching }
+import ./editor/draft
 import ./editor/editor { Editor }
 import ./help { Help }
 import ./keys
@@ -13,6 +14,14 @@ import ./stage { Stage }
 import ./ticket { Ticket }
 
 with Copier = BrowserCopier {}
+
+// Only an edit, an undo, a redo or Edit a copy ever changes the draft.
+claim never uses draft.keep except [
+  draft.make,
+  draft.step_back,
+  draft.step_forward,
+  draft.copy_from,
+]
 
 view Page() {
   <div class="diner light" on.keydown={keys.press(event)}>

@@ -45,3 +45,31 @@ test "it doesn't ask about a bare draft, the same tray or one that's in Your tra
   edit_a_copy(tab)
   expect is_asking(tab)
 }
+
+test "it asks just when the draft would be lost, whichever tab made it or listed it" {
+  set_time_limit(240s)
+  tab = open_game("/?tray=2")
+  near_copy = "5x4-B2d1D2-A2u3-gC1-gB3"
+  for (draft, listed, is_at_risk) in [
+    ("5x5", near_copy, false),
+    ("5x4", near_copy, true),
+    ("5x5-sA1", near_copy, true),
+    ("5x4-gB3-B2d1D2-gC1-A2u4", near_copy, false),
+    (near_copy, sticky_business, true),
+    (near_copy, near_copy, false),
+    (near_copy, "", true),
+  ] {
+    // A tab that was frozen hasn't heard what the others saved.
+    for is_heard in [true, false] {
+      tab.store(:local, "do-not-shake.yours", `{"pars":{"` + near_copy + `":4}}`)
+      tab.store(:local, "do-not-shake.draft", "\"5x5\"")
+      tab.store(:local, "do-not-shake.yours", `{"pars":{"` + listed + `":4}}`, is_heard: is_heard)
+      tab.store(:local, "do-not-shake.draft", "\"{draft}\"", is_heard: is_heard)
+      edit_a_copy(tab)
+      expect is_asking(tab) == is_at_risk
+      if is_at_risk { tab.click("Keep it") }
+      expect kept(tab) == if is_at_risk { draft } else { sticky_business }
+      tab.click("Close")
+    }
+  }
+}

@@ -1,10 +1,12 @@
 // The tray that's being made, as this browser keeps it. Nothing here can reach a game or a score.
 import storage
 import extra/undo
+import widgets/dialog
 import ../rules/change { Change, changed }
 import ../rules/code
 import ../rules/layout { Layout, Plan }
 import ../rules/tray { Tray }
+import ../yours
 
 const bare = code.read("5x5") else panic("a bare tray keeps every limit")
 
@@ -26,8 +28,18 @@ pub fn make(change: Change) {
 }
 
 pub fn copy_from(tray: Tray) {
+  // A draft that would be lost is replaced only if the player says so.
+  claim before replace_with(copied) {
+    would_be_lost_to(copied) returned false or dialog.confirm returned true
+  }
+
   next = Layout.of(Plan.of(tray)) catch _ { panic("every tray in the game keeps the limits") }
   replace_with(next)
+}
+
+// Undo doesn't count as a way back, since a reload ends it.
+fn would_be_lost_to(next: Layout) -> Bool {
+  @layout != bare and @layout != next and not yours.entries.any(entry => entry.layout == @layout)
 }
 
 fn replace_with(next: Layout) {
