@@ -104,6 +104,9 @@ Call, and about a quarter of the surprises and specials. Should they get some ot
 
 - In the menu, Make a tray opens the draft, and Edit a copy first replaces it with the start of the
   tray that's out. The first draft is a bare 5 by 5. Editing never changes a game or a score.
+- Edit a copy first asks "Replace your draft?", unless the draft is the bare 5 by 5, is the same as
+  the copy, or is listed in Your trays. Keep it, or Escape, returns to the menu and changes nothing.
+  The browser's Back and Forward count as Keep it.
 - A tray has 3 to 6 columns and rows, and up to six sealed bottles, with fizz from 0 to 4. Up to
   three have a coaster, and in number order those are cherry, blueberry and lime. A glass shares its
   square with nothing, and nor do two bottles, two coasters or two lots of syrup share one. An edit
@@ -209,6 +212,8 @@ that moves or knocks a bottle. Every turn that a game plays is proved to satisfy
 - A layout's code reads back as exactly that layout, so no two share one. Putting it in an address,
   taking it out, and filing scores and tilts under it are only tested.
 - With up to three bottles in the order, each has a flavor that no other bottle has.
+- Edit a copy replaces the draft only after the player has said yes, or the page has found that it
+  wouldn't be lost. Finding that is only tested.
 - No key in the editor, and no edit, undo or redo that one makes, records a score, changes a tray's
   kept tilts or changes the game's picture. That the same goes for its buttons and for Edit a copy,
   and that no key gets through to the game, is only tested.

@@ -1,4 +1,5 @@
 import icons { Icon }
+import widgets/dialog
 import ./cooler { Fetching }
 import ./editor/draft
 import ./editor/editor { Editor }
@@ -22,6 +23,11 @@ claim never uses draft.keep except [
   draft.step_forward,
   draft.copy_from,
 ]
+
+// A draft that would be lost is replaced only if the player says so.
+claim before draft.copy_from(tray) {
+  draft.would_be_lost_to(tray) returned false or dialog.confirm returned true
+}
 
 view Page() {
   <div class="diner light" on.keydown={keys.press(event)}>
@@ -50,5 +56,6 @@ view Page() {
     if panels.shown == some(:help) { <Help on.close={panels.close()}/> }
     if panels.shown == some(:editor) { <Editor on.close={panels.close()}/> }
     if play.awaited is some(asked) { <Fetching asked={asked}/> }
+    <dialog.ConfirmDialog/>
   </div>
 }

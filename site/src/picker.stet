@@ -19,6 +19,15 @@ pub view Picker(on.close) {
     on.close()
   }
 
+  action edit_a_copy() {
+    skip if running
+
+    tray = copy play.game.puzzle.start
+    if draft.would_be_lost_to(tray) and not await may_replace_draft() { return }
+    draft.copy_from(tray)
+    panels.open(:editor)
+  }
+
   <dialog.Dialog class="picker" aria-label="Menu" on.close={on.close()}>
     <header>
       <h2>"Menu"</h2>
@@ -44,12 +53,7 @@ pub view Picker(on.close) {
           <Icon name={icons.dices}/>"Surprise me"
         </button>
         <button on.click={panels.open(:editor)}><Icon name={icons.pencil}/>"Make a tray"</button>
-        <button
-          on.click={
-            draft.copy_from(play.game.puzzle.start)
-            panels.open(:editor)
-          }
-        >
+        <button on.click={edit_a_copy()}>
           <Icon name={icons.copy_plus}/>"Edit a copy"
         </button>
       </div>
@@ -74,6 +78,15 @@ pub view Picker(on.close) {
       </div>
     }
   </dialog.Dialog>
+}
+
+fn may_replace_draft() -> Bool {
+  await dialog.confirm(
+    "Replace your draft?",
+    accept: "Replace",
+    decline: "Keep it",
+    is_destructive: true,
+  )
 }
 
 view OwnCard(entry: Entry, on.close) {

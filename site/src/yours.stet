@@ -25,6 +25,11 @@ fn newest_first(listed: Listed) -> List<Entry> {
   found.reversed()
 }
 
+pub fn lists(layout: Layout) -> Bool {
+  @saved.read_again()
+  @entries.any(entry => entry.layout == layout)
+}
+
 pub fn add(made: Homemade) {
   (text, par) = (code.of(made.layout), u32(made.puzzle.par()))
   if @saved.value.pars.get(text) != some(par) { @saved.change(it => it.pars[text] = par) }

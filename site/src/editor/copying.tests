@@ -73,3 +73,26 @@ test "it asks just when the draft would be lost, whichever tab made it or listed
     }
   }
 }
+
+test "it asks about a draft that the browser had no room for, and Keep it keeps that" {
+  tab = open_game("/?tray=2")
+  make_a_tray(tab)
+  if each(true, false) { at(tab, "A1", ["Add glass", "Remove glass"]) }
+  tab.set_storage_full(true)
+  at(tab, "C3", ["Add bottle", "Close"])
+  edit_a_copy(tab)
+  tab.click("Keep it")
+  tab.click("Make a tray")
+  expect shown(tab) == "A tray of 5 columns and 5 rows. Bottle 1 at C3, cap up."
+}
+
+test "no key gets past the question, and Back counts as Keep it" {
+  tab = open_game("/?tray=1")
+  player.choose(tab, "Sticky Business")
+  tab.store(:local, "do-not-shake.draft", `"5x5-sA1"`)
+  edit_a_copy(tab)
+  for key in ["right", "?"] { tab.press(key) }
+  expect is_asking(tab) and player.figure(tab, "tilts") == "0"
+  tab.back()
+  expect not is_asking(tab) and kept(tab) == "5x5-sA1"
+}

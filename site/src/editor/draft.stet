@@ -1,7 +1,6 @@
 // The tray that's being made, as this browser keeps it. Nothing here can reach a game or a score.
 import storage
 import extra/undo
-import widgets/dialog
 import ../rules/change { Change, changed }
 import ../rules/code
 import ../rules/layout { Layout, Plan }
@@ -27,19 +26,17 @@ pub fn make(change: Change) {
   replace_with(next)
 }
 
-pub fn copy_from(tray: Tray) {
-  // A draft that would be lost is replaced only if the player says so.
-  claim before replace_with(copied) {
-    would_be_lost_to(copied) returned false or dialog.confirm returned true
-  }
+pub fn copy_from(tray: Tray) { replace_with(copy_of(tray)) }
 
-  next = Layout.of(Plan.of(tray)) catch _ { panic("every tray in the game keeps the limits") }
-  replace_with(next)
+// Whether the draft would be gone for good. Undo doesn't count, since a reload ends it.
+pub fn would_be_lost_to(tray: Tray) -> Bool {
+  // A tab that was frozen hasn't heard what the others saved.
+  @saved.read_again()
+  @layout != bare and @layout != copy_of(tray) and not yours.lists(@layout)
 }
 
-// Undo doesn't count as a way back, since a reload ends it.
-fn would_be_lost_to(next: Layout) -> Bool {
-  @layout != bare and @layout != next and not yours.entries.any(entry => entry.layout == @layout)
+fn copy_of(tray: Tray) -> Layout {
+  Layout.of(Plan.of(tray)) catch _ { panic("every tray in the game keeps the limits") }
 }
 
 fn replace_with(next: Layout) {

@@ -51,6 +51,7 @@ test "Edit a copy can be undone and redone, even after leaving the editor" with 
   tab = open_editor()
   at(tab, "A1", ["Add syrup", "Close"])
   edit_a_copy(tab)
+  tab.click("Replace")
   expect kept(tab) == "4x4-C4u0C2-gA1-gD2"
   tab.click("Close")
   make_a_tray(tab)
