@@ -87,6 +87,22 @@ test "both buttons fit beside the message, and on a phone they need no scrolling
   }
 }
 
+test "a tray that's too tangled on ice shows Next tray alone, even with the connection cut" {
+  set_time_limit(120s)
+  tab = open_game("/?surprise=7642")
+  if each(false, true) { tab.set_network(:offline) }
+  tilt(tab, "up down up down right down")
+  wait(1s)
+  expect choices(tab) == ["Next tray"]
+}
+
+test "its iced address is bad, with no wait" {
+  set_time_limit(120s)
+  tab = open_game("/?surprise={each(7642, 97_999, 5855)}&ice=1")
+  expect tab.count(css("dialog")) == 0
+  expect title(tab) == "First Order" and status(tab) == "There's no such tray."
+}
+
 const fetching = "Fetching it from the cooler…"
 const tangled = "/?surprise=5855&ice=1"
 

@@ -94,3 +94,14 @@ test "a hint on ice says how far back a dead end began" {
   tab.press("z")
   expect slow_hint(tab).starts_with("Tilt ")
 }
+
+test "a hint on ice gives up as one on a homemade tray does" {
+  set_time_limit(240s)
+  tab = open_game("/?tray=22&ice=1")
+  tilt(tab, "down left left left")
+  expect slow_hint(tab) == "I can't see a way from here. Undo 1 tilt."
+  tab.press("z")
+  expect slow_hint(tab).ends_with("It takes 10 tilts from here.")
+  tilt(tab, "up right down")
+  expect slow_hint(tab) == "There's no way to serve it from here. Undo 2 tilts."
+}
