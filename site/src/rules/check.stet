@@ -158,6 +158,9 @@ fn Frontier.serves_sealed(self) -> Bool {
 
 fn Frontier.advance(edit self) {
   proved require every route in @routes { not route.tray.is_served() }
+
+  // No caller can take a search further than README.md allows, since that could swamp the browser.
+  proved require @depth < 8 or @seen.size <= 20_000
   claim @start == old @start and @depth == old @depth + 1
 
   var further = List<Route>()
