@@ -74,24 +74,19 @@ The brief left the details open, and these are the ones that were chosen.
 
 ## On ice
 
-**For the owner:** the ticket offers every tray but the first on ice, but some can't be served that
-way, and the brief says that every tray has a solution. The brief wins, so those have no iced
-version. They're Table for Two, Party of Three, Family Style, Regulars, One for the Road and Last
-Call, and about a quarter of the surprises and specials. Should they get some other second helping?
-
 - Once a tray is served, Again on ice appears beside Next tray, and Enter still means Next tray. On
   ice, each bottle that had fizz starts with one level less, and nothing else changes.
-- A tray has an iced version just if it has fizz to lose, can be served without that fizz, and is
-  neither homemade nor on ice already.
+- A tray has an iced version just if it has fizz to lose, the check finds a way to serve it without
+  that fizz, and it's neither homemade nor on ice already. The rest get no second helping.
+- Table for Two, Party of Three, Family Style, Regulars, One for the Road and Last Call can't be
+  served on ice, and nor can about a quarter of the surprises and specials.
 - Its par is the fewest tilts on ice, and it may need no eruption. It has its own Best and kept
   tilts, its stars don't count toward the 72, and the menu doesn't list it. It has the ordinary
   tray's heading, and Next tray leads where it would from that one.
-- The search for its par has no limit, and nor has a hint's. A slow hint says "Looking for a way…".
-- About one surprise or special in a hundred is too tangled on ice for the check's limit. Its button
-  may come late, and its address says "Fetching it from the cooler…" while the search goes on.
-  Nothing can be played meanwhile, and Never mind or Escape opens what the plain address would. That
-  usually takes about a second. The worst of all the surprises, and of the specials to 2037, took 12
-  seconds and nearly a gigabyte on a desktop machine, and a rare hint takes about as much.
+- Every search on ice keeps to the check's limit of 8 tilts and 20,000 positions (see Making a
+  tray). About one surprise or special in a hundred is too tangled on ice, so it has no button and
+  its iced address is bad. None of the menu's trays is.
+- A hint on ice gives up just as one on a homemade tray does. A slow one says "Looking for a way…".
 
 ## The keyboard's preview
 
@@ -176,8 +171,10 @@ that moves or knocks a bottle. Every turn that a game plays is proved to satisfy
 - There's a hint for every tray that's still in play. A hinted tilt begins a way to serve it in the
   number of tilts that's promised, and no way is shorter.
 - A hint says that there's no way only when there's none, and never misses a way of up to 8 tilts.
-  It can give up on a longer one only if its search has a limit. That hints never give up on the
-  game's own trays, on ice or not, is only tested.
+  It gives up on a longer one only past the check's limit. That hints never give up on the game's
+  ordinary trays is only tested.
+- No check, for a verdict, a hint or a tray on ice, goes a tilt further once it's 8 tilts deep and
+  has met over 20,000 positions.
 - Going back as many tilts as a hint says leads to a tray that can be served. That it's no further
   than needed is only tested. Undo may not reach that far in a very long game, since it remembers
   only 1,000 steps more than the tilts that a tray came back with.
@@ -193,8 +190,8 @@ that moves or knocks a bottle. Every turn that a game plays is proved to satisfy
   saving it, are only tested.
 - An iced tray is the ordinary one with a level less in each bottle that had fizz, and no other
   change. It can be served with its order sealed, and has the fewest tilts as its par. A tray is
-  denied one only if it's homemade, is on ice already, has no fizz or can't be served on ice. When
-  the button shows is only tested.
+  denied one only if it's homemade, is on ice already, has no fizz, or on ice can't be served or is
+  too tangled. When the button shows is only tested.
 - An iced tray has a different name to be saved under from the ordinary tray's. That the page saves
   its score and tilts under that name, and leaves it out of the 72 stars, is only tested.
 - A draft or a homemade tray keeps every limit, whether it came from an edit, an address or storage.
@@ -242,8 +239,8 @@ which game a key or a button acts on, or about what's drawn.
   scores, kept trays, two tabs, Back and Forward, Copy link, the fit in windows from 320 pixels
   wide, and sample pixels of the canvas. When each sound is due is tested, but nobody has listened
   to them.
-- On ice: which of the 24 have an iced version, par by a second search, the button, the wait for a
-  tangled address, and an iced and an ordinary tray played at once in two tabs.
+- On ice: which of the 24 have an iced version, par by a second search, the button, a tray that's
+  too tangled, and an iced and an ordinary tray played at once in two tabs.
 - The editor by mouse, touch and keyboard, its fit, its slow checks, the kept draft, and Your trays.
 
 ## The code

@@ -4,7 +4,6 @@ import url { Param }
 import ./homemade { Homemade }
 import ./ice { Iced, chill }
 import ./menu { Order }
-import ./rules/check { Limit, full_limit, no_limit }
 import ./rules/code
 import ./specials
 
@@ -21,8 +20,7 @@ pub type Address =
   | own(Homemade)
   | iced(ordinary: Address, tray: Iced)
 
-// `tangled` asks for that tray on ice, and it takes a longer search to tell whether there's one.
-pub type Request = plain | named(Address) | tangled(Address) | bad
+pub type Request = plain | named(Address) | bad
 
 pub fn Address.of_listed(order: Order) -> Address {
   :tray(1 + (menu.orders.find(order) else panic("it isn't on the menu")))
@@ -44,24 +42,18 @@ pub fn Address.ordinary(self) -> Address {
 }
 
 // What comes of asking for this tray on ice.
-pub fn Address.on_ice(self, limit: Limit = no_limit) -> Request {
-  claim (result == :bad)
-    == (self is :own(_) | :iced(_, _) or chill(@order(), limit) is :no_fizz | :no_way)
+pub fn Address.on_ice(self) -> Request {
+  claim (result == :bad) == (self is :own(_) | :iced(_, _) or chill(@order()) is not :ready(_))
   claim if result is :named(named) {
     named is :iced(ordinary, tray) and ordinary == self and tray.ordinary == @order()
   }
-
-  claim if result is :tangled(ordinary) { ordinary == self and limit != no_limit }
 
   // Neither tray's score or tilts can ever be saved over the other's.
   claim if result is :named(named) { named.order().filed_as() != @order().filed_as() }
 
   if self is :own(_) | :iced(_, _) { return :bad }
-  match chill(@order(), limit) {
-    :ready(tray) => :named(:iced(self, tray))
-    :too_tangled => :tangled(self)
-    :no_fizz | :no_way => :bad
-  }
+  :ready(tray) = chill(@order()) else return :bad
+  :named(:iced(self, tray))
 }
 
 pub fn Address.href(self) -> Href {
@@ -77,7 +69,7 @@ pub fn Address.href(self) -> Href {
 // `link` is whatever is in the address bar, and `today` is the player's.
 pub fn request_in(link: Str, today: Date) -> Request {
   // No link shows a special before its time, though a friend may be a day ahead.
-  claim if result is :named(asked) | :tangled(asked) and asked.ordinary() is :special(date) {
+  claim if result is :named(asked) and asked.ordinary() is :special(date) {
     date.year >= 2000 and date.day_number() <= today.day_number() + 1
   }
 
@@ -89,7 +81,7 @@ pub fn request_in(link: Str, today: Date) -> Request {
   address = address_in(only, today) else return :bad
   match ice {
     [] => :named(address)
-    [once] if once.value == "1" => address.on_ice(limit: full_limit)
+    [once] if once.value == "1" => address.on_ice()
     else => :bad
   }
 }

@@ -110,9 +110,9 @@ test "an iced tray's address leads back to it, and it can't be iced again" {
   expect count == 2 + 17
 }
 
-test "an address whose tray is slow to search on ice leaves that for later" {
+test "an address whose tray is too tangled on ice is bad" {
   set_time_limit(120s)
-  expect request_in("/?surprise=5855&ice=1", today) == :tangled(:surprise(5855))
+  expect request_in("/?surprise=5855&ice=1", today) == :bad
 }
 
 test "no text in an address causes a panic" (start: Text, value: Text, day: Date) {

@@ -1,7 +1,7 @@
 // What to tell a player who asks for a hint.
 import ./game { Game }
 import ./rules/check {
-  Finding, Limit, cannot_be_served, check, full_limit, no_limit, takes_at_least,
+  Finding, cannot_be_served, check, full_limit, is_too_tangled, takes_at_least,
 }
 import ./rules/grid { Direction }
 import ./rules/turn { is_solution, replay, tray_after_tilts }
@@ -17,9 +17,7 @@ const most_tangled = 16
 
 // The first tilt of a shortest way from here, or else the tilts to undo for there to be one in
 // sight. It's none once the tray has been served.
-pub fn advise(game: Game, limit: Limit = full_limit) -> Advice? {
-  proved require limit.tilts >= 8
-
+pub fn advise(game: Game) -> Advice? {
   // A player who still has a tray to serve is never left without an answer.
   claim if result is none { game.tray.is_served() }
 
@@ -34,8 +32,8 @@ pub fn advise(game: Game, limit: Limit = full_limit) -> Advice? {
   claim if result is some(:tilt(_, remaining)) { takes_at_least(game.tray, remaining) }
   claim if result is some(:out_of_sight(_)) { takes_at_least(game.tray, 9) }
 
-  // With no limit, it never gives up.
-  claim if result is some(:out_of_sight(_)) { limit != no_limit }
+  // It gives up only past the check's limit.
+  claim if result is some(:out_of_sight(_)) { is_too_tangled(game.tray, full_limit) }
 
   // A player is never told that there's no way when there is one.
   claim if result is some(:go_back(_)) { cannot_be_served(game.tray) }
@@ -45,15 +43,15 @@ pub fn advise(game: Game, limit: Limit = full_limit) -> Advice? {
     0 <= back <= game.tilts.size and can_be_served_after(game, game.tilts.size - back)
   }
 
-  match check(game.tray, limit: limit) {
+  match check(game.tray) {
     :way(tilts, _) => :tilt(try tilts.first(), tilts.size)
-    :no_way => :go_back(game.tilts.size - last_in_sight(game, limit))
-    :too_tangled => :out_of_sight(game.tilts.size - last_in_sight(game, limit))
+    :no_way => :go_back(game.tilts.size - last_in_sight(game))
+    :too_tangled => :out_of_sight(game.tilts.size - last_in_sight(game))
   }
 }
 
 // How many of the game's tilts can stand, for there to be a way that the check finds.
-fn last_in_sight(game: Game, limit: Limit) -> Int {
+fn last_in_sight(game: Game) -> Int {
   claim 0 <= result <= game.tilts.size and can_be_served_after(game, result)
 
   // Every puzzle can be solved from its start, and a dead end stays dead. So halving finds where
@@ -64,21 +62,21 @@ fn last_in_sight(game: Game, limit: Limit) -> Int {
     invariant 0 <= alive <= unsure <= dead <= game.tilts.size and can_be_served_after(game, alive)
 
     middle = (unsure + dead) / 2
-    finding = check_after(game, middle, limit)
+    finding = check_after(game, middle)
     if finding is :way(_, _) { alive = middle }
     if finding is :no_way { dead = middle } else { unsure = middle }
   }
 
   // A tangle can clear again, so halving could miss a way that lies between two tangled positions.
   for made in reverse max(alive + 1, dead - most_tangled)..dead {
-    if check_after(game, made, limit) is :way(_, _) { return made }
+    if check_after(game, made) is :way(_, _) { return made }
   }
 
   alive
 }
 
-fn check_after(game: Game, made: Int, limit: Limit) -> Finding {
-  check(replay(copy game.puzzle.start, game.tilts[..made]), limit: limit)
+fn check_after(game: Game, made: Int) -> Finding {
+  check(replay(copy game.puzzle.start, game.tilts[..made]))
 }
 
 spec fn can_be_served_after(game: Game, made: Int) -> Bool {

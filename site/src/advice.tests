@@ -1,5 +1,4 @@
 import ./homemade { Homemade }
-import ./ice { chill }
 import ./kept
 import ./menu
 import ./rules/check { full_limit }
@@ -73,12 +72,4 @@ test "the game's own trays have too few positions for a hint ever to give up" (n
 
     expect seen.size <= full_limit.positions
   }
-}
-
-test "on ice, a hint with no limit answers where the check's limit would give up" {
-  set_time_limit(120s)
-  :ready(iced) = chill(specials.surprise(5855), no_limit) else panic("it has no way on ice")
-  game = Game(iced.puzzle)
-  expect advise(game) is some(:out_of_sight(_))
-  expect advise(game, limit: no_limit) is some(:tilt(_, 21))
 }

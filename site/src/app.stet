@@ -1,6 +1,5 @@
 import icons { Icon }
 import widgets/dialog
-import ./cooler { Fetching }
 import ./editor/draft
 import ./editor/editor { Editor }
 import ./help { Help }
@@ -55,7 +54,6 @@ view Page() {
     if panels.shown == some(:menu) { <Picker on.close={panels.close()}/> }
     if panels.shown == some(:help) { <Help on.close={panels.close()}/> }
     if panels.shown == some(:editor) { <Editor on.close={panels.close()}/> }
-    if play.awaited is some(asked) { <Fetching asked={asked}/> }
     <dialog.ConfirmDialog/>
   </div>
 }

@@ -1,6 +1,6 @@
-// The searches for a tray on ice, which can take seconds and so run in the background.
+// The search for a served tray's second helping, which runs in the background so that the last turn
+// plays smoothly.
 import worker
-import widgets/dialog
 import ./address { Address, Request }
 import ./play
 
@@ -23,21 +23,5 @@ task look_for_offer {
   run while play.game.outcome() == :served and @found is none
 
   asked = copy play.address
-  @finished = (asked, await search(asked))
-}
-
-fn search(asked: Address) -> Request { await worker.run(() => asked.on_ice()) else asked.on_ice() }
-
-// As a dialog, this keeps the player from the tray that's behind it, which isn't the address's.
-pub view Fetching(asked: Address) {
-  task fetch {
-    restart on asked
-
-    play.open(await search(asked))
-  }
-
-  <dialog.AlertDialog class="flow" aria-labelledby="fetching" on.close={play.open(:plain)}>
-    <p id="fetching">"Fetching it from the cooler…"</p>
-    <button on.click={play.open(:plain)}>"Never mind"</button>
-  </dialog.AlertDialog>
+  @finished = (asked, await worker.run(() => asked.on_ice()) else asked.on_ice())
 }

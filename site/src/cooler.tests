@@ -1,6 +1,5 @@
-import test_tabs { BrowserTab, becomes_true, css, wait }
+import test_tabs { BrowserTab, css, wait }
 import ./player { bottles, choose, figure, open_game, status, tilt, title, total }
-import ./specials
 
 with test_tabs
 
@@ -96,57 +95,10 @@ test "a tray that's too tangled on ice shows Next tray alone, even with the conn
   expect choices(tab) == ["Next tray"]
 }
 
-test "its iced address is bad, with no wait" {
+test "the iced address of a tray that's too tangled is bad, with no wait" {
   set_time_limit(120s)
-  tab = open_game("/?surprise={each(7642, 97_999, 5855)}&ice=1")
+  tab = open_game("/?surprise={each(7642, 97_999, 5855, 41)}&ice=1")
   expect tab.count(css("dialog")) == 0
   expect title(tab) == "First Order" and status(tab) == "There's no such tray."
-}
-
-const fetching = "Fetching it from the cooler…"
-const tangled = "/?surprise=5855&ice=1"
-
-test "a tangled tray's address opens after a wait, in which nothing can be played" {
-  set_time_limit(120s)
-  tab = open_game(tangled)
-  tab.press("left")
-  expect tab.is_visible(fetching) and figure(tab, "tilts") == "0"
-  expect becomes_true(10s, () => not tab.is_visible(fetching))
-  expect title(tab) == "Surprise No. 5855, on ice" and figure(tab, "par") == "21"
-  expect tab.address() == tangled
-  tilt(tab, "left")
-  expect figure(tab, "tilts") == "1"
-}
-
-test "a tangled tray that turns out to have no way is a bad address" {
-  set_time_limit(120s)
-  tab = open_game("/?surprise=41&ice=1")
-  expect becomes_true(10s, () => status(tab) == "There's no such tray.")
-  expect title(tab) == "First Order" and tab.address() == "/?tray=1"
-}
-
-test "a tangled tray is offered on ice too, and the wait for its address can be called off" {
-  set_time_limit(240s)
-  tab = open_game("/?surprise=5855")
-  tilt(tab, specials.surprise(5855).puzzle.solution.map(it => it.name).join(" "))
-  tab.click("Again on ice")
-  expect tab.address() == tangled and figure(tab, "par") == "21"
-  tab.back()
-  tab.forward()
-  expect tab.is_visible(fetching)
-  way_out = each("Back", "Never mind", "escape")
-  match way_out {
-    "Back" => tab.back()
-    "escape" => tab.press("escape")
-    else => tab.click(way_out)
-  }
-
-  wait(1s)
-  expect not tab.is_visible(fetching)
-  expect (tab.address(), title(tab))
-    == if way_out == "Back" {
-      ("/?surprise=5855", "Surprise No. 5855")
-    } else {
-      ("/?tray=1", "First Order")
-    }
+  expect tab.address() == "/?tray=1"
 }

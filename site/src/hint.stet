@@ -2,7 +2,7 @@ import worker
 import ./advice { Advice, advise }
 import ./aim
 import ./play
-import ./rules/check { check, full_limit, glance, no_limit }
+import ./rules/check { check, glance }
 
 // Says what to do next, and previews the tilt if there's one to make.
 pub action give() {
@@ -19,10 +19,8 @@ pub action give() {
   if is_quick { return tell(advise(game)) }
 
   // A homemade or iced tray may be tangled enough to take seconds, and the player needn't wait.
-  // An iced one's par was found with no limit, so its hints can have none either.
-  limit = if play.address is :own(_) { full_limit } else { no_limit }
   play.say("Looking for a way…")
-  advice = await worker.run(() => advise(game, limit: limit)) else advise(game, limit: limit)
+  advice = await worker.run(() => advise(game)) else advise(game)
   if play.game == game { tell(advice) }
 }
 

@@ -80,13 +80,6 @@ test "following the hints serves an iced tray in a par of 17" {
   expect status(tab) == "Served in 17 tilts. That can't be beaten."
 }
 
-test "a hint on ice doesn't give up, though the tray is too tangled for the check's limit" {
-  set_time_limit(240s)
-  tab = open_game("/?surprise=5855&ice=1")
-  expect becomes_true(10s, () => figure(tab, "par") == "21")
-  expect slow_hint(tab).ends_with("It takes 21 tilts from here.")
-}
-
 test "a hint on ice says how far back a dead end began" {
   tab = open_game("/?tray=2&ice=1")
   tilt(tab, "up left up")

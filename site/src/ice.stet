@@ -1,7 +1,7 @@
 // A tray as it comes from the cooler, with less fizz, and the puzzle that it makes if it has a par.
 import ./menu { Order }
 import ./rules/bottle { Bottle }
-import ./rules/check { Limit, cannot_be_served, check, no_limit, takes_at_least }
+import ./rules/check { cannot_be_served, check, full_limit, is_too_tangled, takes_at_least }
 import ./rules/puzzle { Puzzle }
 import ./rules/tray { Tray }
 
@@ -34,17 +34,17 @@ fn chilled(tray: Tray) -> Tray {
 pub type Chilling = ready(Iced) | no_fizz | no_way | too_tangled
 
 // A spare with less fizz may never blow where it's needed, so there isn't always a way.
-pub fn chill(ordinary: Order, limit: Limit) -> Chilling {
+pub fn chill(ordinary: Order) -> Chilling {
   claim (result == :no_fizz) == not has_fizz(ordinary.puzzle.start)
   claim if result is :ready(iced) { iced.ordinary == ordinary }
 
-  // No tray that can be served on ice is turned away, and with no limit there's always an answer.
+  // No tray that can be served on ice is turned away, unless it's past the check's limit.
   claim if result == :no_way { cannot_be_served(chilled(ordinary.puzzle.start)) }
-  claim if result == :too_tangled { limit != no_limit }
+  claim if result == :too_tangled { is_too_tangled(chilled(ordinary.puzzle.start), full_limit) }
 
   if ordinary.puzzle.start.bottles.all(bottle => bottle.fizz == 0) { return :no_fizz }
   start = chilled(ordinary.puzzle.start)
-  match check(start, limit: limit) {
+  match check(start) {
     :way(tilts, _) => {
       puzzle = Puzzle.of(start, tilts) else panic("the check's way is a solution")
       :ready(Iced { ordinary, puzzle })

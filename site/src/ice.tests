@@ -1,9 +1,8 @@
-import ./rules/check { full_limit }
 import ./rules/helpers { solve, tray_of }
 import ./specials
 
 fn par_on_ice(ordinary: Order) -> Int? {
-  :ready(iced) = chill(ordinary, no_limit) else return none
+  :ready(iced) = chill(ordinary) else return none
   iced.puzzle.par()
 }
 
@@ -13,8 +12,8 @@ test "on ice, each bottle has one level less, but never below 0" {
 
 test "the first tray has no fizz to lose, and six more can't be served without theirs" {
   set_time_limit(120s)
-  expect chill(menu.orders[0], no_limit) == :no_fizz
-  expect menu.orders.filter(it => chill(it, no_limit) == :no_way).map(it => it.title) == [
+  expect chill(menu.orders[0]) == :no_fizz
+  expect menu.orders.filter(it => chill(it) == :no_way).map(it => it.title) == [
     "Table for Two", "Party of Three", "Family Style", "Regulars", "One for the Road", "Last Call",
   ]
 }
@@ -34,11 +33,11 @@ test "and so it is for a run of surprises" {
   }
 }
 
-test "a tray that's too tangled for the check's limit may have a way on ice, or may not" {
+test "a tray that's too tangled for the check's limit has no iced version, even if there's a way" {
   set_time_limit(120s)
   for (number, par) in [(5855, some(21)), (41, none)] {
     ordinary = specials.surprise(number)
-    expect chill(ordinary, full_limit) == :too_tangled and par_on_ice(ordinary) == par
+    expect chill(ordinary) == :too_tangled and solve(chilled(ordinary.puzzle.start))?.size == par
   }
 }
 
@@ -46,7 +45,7 @@ test "no iced tray is filed under the name of another tray" {
   set_time_limit(120s)
   var names = Set.of(menu.orders.map(it => it.filed_as()))
   for listed in menu.orders {
-    if chill(listed, no_limit) is :ready(iced) { expect names.add(iced.order().filed_as()) }
+    if chill(listed) is :ready(iced) { expect names.add(iced.order().filed_as()) }
   }
 
   expect names.size == 24 + 17

@@ -27,9 +27,6 @@ pub var notice: Text = words.how_to_tilt
 // What's said in place of the usual message, for as long as the tray has this outcome.
 pub var last_remark: (Text, Outcome)? = none
 
-// The tray that the address asks for on ice, while that's being searched.
-pub var awaited: Address? = none
-
 // A score is filed under the order's name, so the game has to be that order's.
 tested claim @game.puzzle == @order.puzzle
 
@@ -45,7 +42,7 @@ task follow_address {
   loop {
     await Window.wait_for(["popstate"])
     request = request_in(Window.address(), today())
-    if request != :named(@address) or @awaited is not none { open(request) }
+    if request != :named(@address) { open(request) }
   }
 }
 
@@ -58,16 +55,11 @@ task revive {
   }
 }
 
-pub fn open(request: Request) {
+fn open(request: Request) {
   // Following an address saves nothing, so it can't change a score or what a tab has kept.
   claim never uses Storage.set
 
   if request is :named(named) { return set_out(named) }
-  if request is :tangled(ordinary) {
-    @awaited = ordinary
-    return
-  }
-
   set_out(Address.of_listed(progress.last_opened() else menu.orders[0]))
 
   // The plain address may mean another tray by the time that Back returns to it.
@@ -96,7 +88,6 @@ fn set_out(next: Address) {
   // However the player comes back, that's no change for the browser to keep.
   claim never uses Storage.set
 
-  @awaited = none
   @address = next
   @order = next.order()
   @game = progress.kept_game(@order)

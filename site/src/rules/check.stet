@@ -6,16 +6,13 @@ import ./turn { is_solution, replay, tray_after_tilts }
 
 // A check always goes as far as `tilts`. Past that, it gives up once it has met more than so many
 // positions.
-pub data Limit { tilts: Int, positions: Int }
+pub data Limit { tilts: Int, positions: Int } where tilts <= 8 and positions <= 20_000
 
 // README.md gives this. Lowering it would break links that people have already sent.
 pub const full_limit = Limit { tilts: 8, positions: 20_000 }
 
 // Most trays are settled within this limit, at once. Giving up at it isn't a verdict.
 pub const glance = Limit { tilts: 0, positions: 500 }
-
-// No set can hold more positions than this, so the check never gives up.
-pub const no_limit = Limit { ..full_limit, positions: Size.largest() }
 
 // `needs_eruption` is false if any way that short has none, even if this one has.
 pub type Finding = way(tilts: List<Direction>, needs_eruption: Bool) | no_way | too_tangled
@@ -24,10 +21,8 @@ pub fn check(start: Tray, limit: Limit = full_limit) -> Finding {
   claim match result {
     :way(tilts, _) => is_solution(start, tilts) and takes_at_least(start, tilts.size)
     :no_way => cannot_be_served(start)
-    :too_tangled => takes_at_least(start, limit.tilts + 1) and limit != no_limit
+    :too_tangled => takes_at_least(start, limit.tilts + 1) and is_too_tangled(start, limit)
   }
-
-  claim if result == :too_tangled { is_too_tangled(start, limit) }
 
   claim if result is :way(tilts, needs_eruption) {
     needs_eruption != has_sealed_way(start, tilts.size)
