@@ -173,6 +173,8 @@ that moves or knocks a bottle. Every turn that a game plays is proved to satisfy
 - A hint says that there's no way only when there's none, and never misses a way of up to 8 tilts.
   It gives up on a longer one only past the check's limit. That hints never give up on the game's
   ordinary trays is only tested.
+- A player who follows the hints from the start of an iced or homemade tray serves it in par, so no
+  hint gives up on the way. For the ordinary trays that's only tested.
 - No check, for a verdict, a hint or a tray on ice, goes a tilt further once it's 8 tilts deep and
   has met over 20,000 positions.
 - Going back as many tilts as a hint says leads to a tray that can be served. That it's no further
@@ -205,7 +207,7 @@ that moves or knocks a bottle. Every turn that a game plays is proved to satisfy
   some way that short leaves every bottle sealed. The wording, and that the verdict shown is the
   present draft's, are only tested.
 - A tray is "too tangled to check" only if, at some depth of 8 tilts or more, there's no way yet and
-  over 20,000 really different positions can be reached.
+  over 20,000 really different positions can be reached. No such tray gets a par or goes on ice.
 - A layout's code reads back as exactly that layout, so no two share one. Putting it in an address,
   taking it out, and filing scores and tilts under it are only tested.
 - With up to three bottles in the order, each has a flavor that no other bottle has.

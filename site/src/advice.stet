@@ -4,6 +4,8 @@ import ./rules/check {
   Finding, cannot_be_served, check, full_limit, is_too_tangled, takes_at_least,
 }
 import ./rules/grid { Direction }
+import ./rules/puzzle { Puzzle }
+import ./rules/sight { is_in_sight, stays_in_sight }
 import ./rules/turn { is_solution, replay, tray_after_tilts }
 
 // With `go_back`, there's certainly no way from here. With `out_of_sight`, the check gave up.
@@ -35,6 +37,11 @@ pub fn advise(game: Game) -> Advice? {
   // It gives up only past the check's limit.
   claim if result is some(:out_of_sight(_)) { is_too_tangled(game.tray, full_limit) }
 
+  // Nor does it give up on a player who does as it says.
+  claim if result is some(:tilt(direction, remaining)) {
+    tray_after_tilts(game.tray, [direction]) is some(next) and is_in_sight(next, remaining - 1)
+  }
+
   // A player is never told that there's no way when there is one.
   claim if result is some(:go_back(_)) { cannot_be_served(game.tray) }
 
@@ -44,10 +51,30 @@ pub fn advise(game: Game) -> Advice? {
   }
 
   match check(game.tray) {
-    :way(tilts, _) => :tilt(try tilts.first(), tilts.size)
+    :way(tilts, _) => {
+      first = try tilts.first()
+      proof stays_in_sight(game.tray, tilts)
+      :tilt(first, tilts.size)
+    }
     :no_way => :go_back(game.tilts.size - last_in_sight(game))
     :too_tangled => :out_of_sight(game.tilts.size - last_in_sight(game))
   }
+}
+
+// A player who follows the hints from the start serves the tray in par.
+pub fn follow_hints(puzzle: Puzzle) -> Game {
+  proved require is_in_sight(puzzle.start, puzzle.par())
+  claim result.puzzle == puzzle and result.outcome() == :served
+  claim result.tilts.size == puzzle.par()
+
+  var game = Game(puzzle)
+  while advise(game) is some(:tilt(direction, _)) {
+    invariant game.puzzle == puzzle and is_in_sight(game.tray, puzzle.par() - game.tilts.size)
+
+    _ = game.tilt(direction)
+  }
+
+  game
 }
 
 // How many of the game's tilts can stand, for there to be a way that the check finds.

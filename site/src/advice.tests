@@ -1,4 +1,5 @@
 import ./homemade { Homemade }
+import ./ice { chill }
 import ./kept
 import ./menu
 import ./rules/check { full_limit }
@@ -71,5 +72,17 @@ test "the game's own trays have too few positions for a hint ever to give up" (n
     }
 
     expect seen.size <= full_limit.positions
+  }
+}
+
+test "following the hints from the start serves a tray in par, on ice or not" {
+  set_time_limit(240s)
+  for order in menu.orders + List.filled_by(20, i => specials.surprise(1 + i)) {
+    var puzzles: List<Puzzle> = [order.puzzle]
+    if chill(order) is :ready(iced) { puzzles.push(iced.puzzle) }
+    for puzzle in puzzles {
+      game = follow_hints(puzzle)
+      expect game.outcome() == :served and game.tilts.size == puzzle.par()
+    }
   }
 }

@@ -6,11 +6,12 @@ import ./rules/check {
 import ./rules/code
 import ./rules/layout { Layout }
 import ./rules/puzzle { Puzzle }
+import ./rules/sight { is_in_sight }
 
 // Only one of these can be played or shared. As a Puzzle, it can be served with its order sealed.
 pub type Homemade { pub readonly layout: Layout, pub readonly puzzle: Puzzle }
   claim @puzzle.start == @layout.tray and not @puzzle.start.is_served()
-  claim takes_at_least(@puzzle.start, @puzzle.par())
+  claim is_in_sight(@puzzle.start, @puzzle.par())
 
 pub type Verdict =
   | no_order

@@ -1,14 +1,15 @@
 // A tray as it comes from the cooler, with less fizz, and the puzzle that it makes if it has a par.
 import ./menu { Order }
 import ./rules/bottle { Bottle }
-import ./rules/check { cannot_be_served, check, full_limit, is_too_tangled, takes_at_least }
+import ./rules/check { cannot_be_served, check, full_limit, is_too_tangled }
 import ./rules/puzzle { Puzzle }
+import ./rules/sight { is_in_sight }
 import ./rules/tray { Tray }
 
 // As a Puzzle, it can be served with its order sealed.
 pub type Iced { pub readonly ordinary: Order, pub readonly puzzle: Puzzle }
   claim is_on_ice(@ordinary.puzzle.start, @puzzle.start) and has_fizz(@ordinary.puzzle.start)
-  claim takes_at_least(@puzzle.start, @puzzle.par())
+  claim is_in_sight(@puzzle.start, @puzzle.par())
 
 // Each bottle that had fizz has one level less, and nothing else differs.
 spec fn is_on_ice(ordinary: Tray, iced: Tray) -> Bool {

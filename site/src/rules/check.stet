@@ -6,7 +6,7 @@ import ./turn { is_solution, replay, tray_after_tilts }
 
 // A check always goes as far as `tilts`. Past that, it gives up once it has met more than so many
 // positions.
-pub data Limit { tilts: Int, positions: Int } where tilts <= 8 and positions <= 20_000
+pub data Limit { tilts: Int, positions: Int } where 0 <= tilts <= 8 and positions <= 20_000
 
 // README.md gives this. Lowering it would break links that people have already sent.
 pub const full_limit = Limit { tilts: 8, positions: 20_000 }
@@ -28,9 +28,14 @@ pub fn check(start: Tray, limit: Limit = full_limit) -> Finding {
     needs_eruption != has_sealed_way(start, tilts.size)
   }
 
+  claim if result is :way(_, _) { not is_too_tangled(start, limit) }
+
   var frontier = Frontier(start)
   loop {
     invariant frontier.start == start
+    invariant every depth in 0..frontier.depth {
+      every positions: List<Tray> { not is_tangle(start, limit, depth, positions) }
+    }
 
     if frontier.routes.first_where(route => route.tray.is_served()) is some(first) {
       return :way(first.tilts, not frontier.serves_sealed())
@@ -55,6 +60,14 @@ pub fn check(start: Tray, limit: Limit = full_limit) -> Finding {
       return :too_tangled
     }
 
+    prove every positions: List<Tray> {
+      not is_tangle(start, limit, frontier.depth, positions)
+    } by {
+      if is_tangle(start, limit, frontier.depth, positions) {
+        pigeonhole(positions, tray => tray, frontier.seen.keys())
+      }
+    }
+
     frontier.advance()
   }
 }
@@ -73,7 +86,7 @@ pub spec fn is_too_tangled(start: Tray, limit: Limit) -> Bool {
 
 // `depth` is as far as the limit's tilts, and no way is that short. Yet more really different
 // positions lie within it than the limit allows.
-spec fn is_tangle(start: Tray, limit: Limit, depth: Int, positions: [Tray]) -> Bool {
+pub spec fn is_tangle(start: Tray, limit: Limit, depth: Int, positions: [Tray]) -> Bool {
   depth >= limit.tilts
     and takes_at_least(start, depth + 1)
     and positions.size > limit.positions
@@ -84,7 +97,7 @@ spec fn is_tangle(start: Tray, limit: Limit, depth: Int, positions: [Tray]) -> B
 }
 
 // A lost tray is a dead end, and isn't counted.
-spec fn lies_within(start: Tray, depth: Int, tray: Tray) -> Bool {
+pub spec fn lies_within(start: Tray, depth: Int, tray: Tray) -> Bool {
   (tray == start or not tray.is_spoiled()) and any tilts: List<Direction> {
     tilts.size <= depth and tray_after_tilts(start, tilts) == some(tray)
   }
