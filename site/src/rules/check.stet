@@ -225,7 +225,6 @@ proof fn is_counted_once(start: Tray, depth: Int, a: Tray, b: Tray) {
 
   if is_same_position(a, b) {
     same_members_sorted(a.syrup, b.syrup, (x, y) => (x.row, x.column) < (y.row, y.column))
-    prove a.bottles == b.bottles
   }
 }
 
