@@ -40,3 +40,31 @@ test "on a narrow touch screen, nothing is cut off at the side" {
   expect tab.is_visible("Again on ice")
   expect_to_fit_across(tab, width)
 }
+
+test "with touch, every screen fits every width from 320 pixels, either way up" {
+  set_time_limit(240s)
+  (query, keys, buttons) = each(
+    ("tray=24", "", ""),
+    ("tray=6", "down right", ""),
+    ("special=2027-01-09&ice=1", "", ""),
+    ("own=6x3-A1u4A2-B1u4B2-C1u4C2-sA2-sB2-sC2", "down down", ""),
+    ("tray=1", "", "How to play"),
+    ("own=6x3-A1u0F3", "right", "Menu"),
+    ("tray=1", "", "Menu, Edit a copy"),
+    ("tray=1", "", "Menu, Make a tray"),
+  )
+
+  tab = open_phone("/?{query}", 390, 844)
+  tab.store(:local, "do-not-shake.draft", `"6x6-A1u0A1-B1u0-C1u0-D1u0-E1u0-F1u0-sA1"`)
+  tilt(tab, keys)
+  for button in buttons.split_text(", ") {
+    if button != "" { tab.tap(button) }
+  }
+
+  for width in [320, 330, 344, 360, 375, 412, 480, 481, 567, 568, 607, 608, 640, 705, 833, 1024] {
+    for height in [300, 900] {
+      tab.resize(width, height)
+      expect_to_fit_across(tab, width)
+    }
+  }
+}
