@@ -239,8 +239,8 @@ which game a key or a button acts on, or about what's drawn.
   comparing them with the bottles' labels.
 - The page: keys, buttons, drags, touches, previews, undo, the ticket's figures, stars, saved
   scores, kept trays, two tabs, Back and Forward, Copy link, the fit in windows from 320 pixels
-  wide, and sample pixels of the canvas. When each sound is due is tested, but nobody has listened
-  to them.
+  wide, with a mouse or with touch, and sample pixels of the canvas. When each sound is due is
+  tested, but nobody has listened to them.
 - On ice: which of the 24 have an iced version, par by a second search, the button, a tray that's
   too tangled, and an iced and an ordinary tray played at once in two tabs.
 - The editor by mouse, touch and keyboard, its fit, its slow checks, the kept draft, and Your trays.

@@ -23,7 +23,7 @@ body {
 .diner {
   background: none;
   display: grid;
-  grid-template-rows: auto 1fr;
+  grid-template: auto 1fr / minmax(0, 1fr);
   max-width: 74rem;
   min-height: 100dvh;
   margin: auto;
@@ -31,16 +31,22 @@ body {
   color: var(--cream);
 }
 
-.sign { display: flex; align-items: center; gap: 0.25rem; }
+.sign { container-type: inline-size; display: flex; align-items: center; gap: 0.25rem; }
 
 .sign h1 {
   margin: 0 auto 0 0.5rem;
   font: italic 700 clamp(1.5rem, 4vw, 2.3rem) / 1.2 var(--font-heading);
   text-shadow: 0 0.08em 0 rgb(0 20 20 / 0.6);
-  white-space: nowrap;
 }
 
 .sign em { display: inline-block; color: var(--gold); rotate: -5deg; }
+
+/* A touch screen's buttons are wide, so the name gives way to them. In a wide font, it wraps too. */
+@container (width < 21.5rem) {
+  .sign h1 { font-size: 1.25rem; line-height: 1; }
+  .sign button:not(.icon) { padding-inline: 0.5rem; }
+  .sign button:not(.icon) svg { display: none; }
+}
 
 main {
   display: grid;

@@ -14,7 +14,7 @@
 h3 { margin: 1rem 0 0.4rem; color: #b3202e; font: italic 700 1.15rem var(--font-heading); }
 
 .specials { display: grid; grid-template-columns: repeat(4, 1fr); gap: 0.5rem; width: 100%; }
-.specials button { min-height: 2.75rem; background: #0e4446; color: var(--cream); font-weight: 700; }
+.specials button { min-height: 2.75rem; padding-inline: 0.25rem; background: #0e4446; color: var(--cream); font-weight: 700; }
 .specials button:hover { background: #176063; }
 
 .cards { display: grid; grid-template-columns: repeat(6, minmax(0, 1fr)); gap: 0.4rem; margin: 0; }
@@ -44,7 +44,7 @@ canvas { max-width: 100%; max-height: 100%; }
 @media (max-width: 44rem) {
   .picker { padding-inline: 0.75rem; scroll-padding-top: 11rem; }
   .specials { grid-template-columns: 1fr 1fr; }
-  .specials button { padding-inline: 0.25rem; font-size: 0.75rem; }
+  .specials button { font-size: 0.75rem; }
   .cards { grid-template-columns: repeat(3, minmax(0, 1fr)); }
 }
 
