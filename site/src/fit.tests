@@ -1,6 +1,7 @@
 // What has to be in view on a phone.
 import test_tabs { BrowserTab, css, open_blank_tab }
-import ./player { tilt }
+import ./editor/maker { notice, square }
+import ./player { status, tilt }
 
 with test_tabs
 
@@ -67,4 +68,32 @@ test "with touch, every screen fits every width from 320 pixels, either way up" 
       expect_to_fit_across(tab, width)
     }
   }
+}
+
+// The tray and each match for `words` are wholly in the window, and none of those lies on the tray.
+fn expect_in_view(tab: BrowserTab, tray: Str, words: Str, width: Int, height: Int) {
+  picture = tab.bounding_box(css(tray))
+  said = tab.bounding_boxes(css(words))
+  expect not said.any(box => box.overlaps(picture))
+  for box in said + [picture] {
+    expect box.x >= 0.0 and box.x + box.width <= F64(width)
+    expect box.y >= 0.0 and box.y + box.height <= F64(height)
+  }
+}
+
+test "on a phone held sideways, a hint and the whole tray are in view" {
+  set_time_limit(120s)
+  (width, height) = each((750, 342), (667, 331), (568, 280))
+  tab = open_phone("/?tray=2", width, height)
+  tilt(tab, "up left up")
+  tab.tap("Hint")
+  expect status(tab) == "There's no way to serve it from here. Undo 3 tilts."
+  expect_in_view(tab, ".tray", ".message p", width, height)
+}
+
+test "and so is the editor's reason for refusing an edit" {
+  tab = open_phone("/?tray=2", 800, 280)
+  for target in ["Menu", "Edit a copy", square("A2"), "Add glass"] { tab.tap(target) }
+  expect notice(tab) == "A glass shares its square with nothing."
+  expect_in_view(tab, ".board", "#notice", 800, 280)
 }
