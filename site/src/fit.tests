@@ -1,7 +1,9 @@
 // What has to be in view on a phone.
 import test_tabs { BrowserTab, css, open_blank_tab }
-import ./editor/maker { notice, square }
+import ./editor/maker { copy_link, notice, square }
+import ./link { Copier }
 import ./player { status, tilt }
+import ./rules/grid { Cell }
 
 with test_tabs
 
@@ -96,4 +98,66 @@ test "and so is the editor's reason for refusing an edit" {
   for target in ["Menu", "Edit a copy", square("A2"), "Add glass"] { tab.tap(target) }
   expect notice(tab) == "A glass shares its square with nothing."
   expect_in_view(tab, ".board", "#notice", 800, 280)
+}
+
+// These lie on both sides of each size at which the layout changes.
+const sideways: List<(Int, Int)> = [
+  (568, 280), (568, 400), (568, 567), (607, 280), (608, 513), (640, 280), (640, 520), (750, 342),
+  (832, 513), (832, 800), (833, 280), (833, 512), (833, 513), (932, 430), (1024, 600), (1024, 705),
+  (1280, 280), (1280, 800),
+]
+
+// The longest thing that's ever said is an address that the browser won't copy.
+type Refusing {}
+
+Refusing is Copier {
+  fn write(self, _text: Str) -> Copier.write { :refused }
+}
+
+// Six bottles, and syrup on every square. Down serves it.
+fn longest_code() -> Text {
+  syrup = List.filled_by(36, i => "-s{Cell { column: i % 6, row: i / 6 }.name()}")
+  "6x6-A1u0A2-B1u0B2-C1u0C2-D1u0-E1u0-F1u0{syrup.join("")}"
+}
+
+test "in any sideways window, all that the game says is in view" with Copier = Refusing {} {
+  set_time_limit(240s)
+  (query, keys, button, ending) = each(
+    ("tray=24", "up up", "Hint", "."),
+    ("tray=6", "down right", "", "That can't be beaten."),
+    ("own=3x6-A2u4A1-B2u4B1-C2u4C1-sA1-sB1-sC1", "down", "", "has to arrive sealed."),
+    ("own=6x3-A1u0F3", "up", "", "that tilt wasn't counted."),
+    ("own={longest_code()}", "", "Copy link", "-sF6"),
+    ("own={longest_code()}", "down", "Copy link", "-sF6"),
+  )
+
+  tab = open_phone("/?{query}", 568, 280)
+  tilt(tab, keys)
+  if button != "" { tab.tap(button) }
+  expect status(tab).ends_with(ending)
+  for (width, height) in sideways {
+    tab.resize(width, height)
+    expect_in_view(tab, ".tray", ".message p, .message button, .tilt", width, height)
+    tray = tab.bounding_box(css(".tray"))
+    expect max(tray.width, tray.height) >= 192.0
+  }
+}
+
+test "and so is all that the editor says" with Copier = Refusing {} {
+  set_time_limit(240s)
+  (draft, button, ending) = each(
+    (longest_code(), copy_link, "-sF6"),
+    ("3x6-A1u0-B1u0B1-C1u0C1-A2u0A2", "Coaster for bottle 1", "can have a coaster."),
+    ("6x3-A1u0", "Move bottle 1", "for bottle 1."),
+  )
+
+  tab = open_phone("/", 568, 280)
+  tab.store(:local, "do-not-shake.draft", "\"{draft}\"")
+  for target in ["Menu", "Make a tray", button] { tab.tap(target) }
+  expect notice(tab).ends_with(ending)
+  for (width, height) in sideways {
+    tab.resize(width, height)
+    expect_in_view(tab, ".board", "#notice, #verdict", width, height)
+    expect tab.bounding_box(square("A1")).width >= 28.0
+  }
 }
