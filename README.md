@@ -39,6 +39,14 @@ The brief left the details open, and these are the ones that were chosen.
 - A tray is served when a turn ends with each ordered bottle sealed on its own coaster. It's lost
   if one of them erupts, though that can be undone.
 
+## On a small screen
+
+- The game, the menu and the editor fit from 320 pixels wide, with a mouse or with touch.
+- In a sideways window from 568 wide and 280 high, whatever the game or the editor says is in view
+  without scrolling, and clear of the tray. Only the "Order up!" stamp sits on the tray's rim.
+- In a small sideways window the tray has the whole height. The words go beside it, under the ticket
+  or the editor's controls, which scroll by themselves.
+
 ## Keeping your place
 
 - Each tray's counted tilts are kept after every tilt, undo, redo and restart. However you come back
@@ -241,6 +249,8 @@ which game a key or a button acts on, or about what's drawn.
   scores, kept trays, two tabs, Back and Forward, Copy link, the fit in windows from 320 pixels
   wide, with a mouse or with touch, and sample pixels of the canvas. When each sound is due is
   tested, but nobody has listened to them.
+- That the longest things that are said, such as an address that the browser won't copy, are in view
+  in sideways windows. Touch is emulated, and no real phone has been tried.
 - On ice: which of the 24 have an iced version, par by a second search, the button, a tray that's
   too tangled, and an iced and an ordinary tray played at once in two tabs.
 - The editor by mouse, touch and keyboard, its fit, its slow checks, the kept draft, and Your trays.

@@ -43,7 +43,7 @@ body {
 
 /* A touch screen's buttons are wide, so the name gives way to them. In a wide font, it wraps too. */
 @container (width < 21.5rem) {
-  .sign h1 { font-size: 1.25rem; line-height: 1; }
+  .sign h1 { margin-left: 0.25rem; font-size: 1.2rem; line-height: 1; }
   .sign button:not(.icon) { padding-inline: 0.5rem; }
   .sign button:not(.icon) svg { display: none; }
 }
@@ -55,8 +55,10 @@ main {
   gap: 0.5rem 1.5rem;
 }
 
-/* Below 40rem there's no room for the ticket beside the tray, whatever the window's shape. */
-@media (max-width: 52rem) and (orientation: portrait), (width < 40rem) {
+.setting { container-type: inline-size; display: flex; flex-direction: column; }
+
+/* Below 35.5rem there's no room for the ticket beside the tray, whatever the window's shape. */
+@media (max-width: 52rem) and (orientation: portrait), (width < 35.5rem) {
   main { grid-template-columns: minmax(0, 1fr); align-content: start; }
 }
 
@@ -72,4 +74,26 @@ dialog > header p { margin: 0; font-weight: 700; }
 @media (max-height: 44rem) and (orientation: landscape) {
   .diner { padding-top: 0.25rem; }
   main { align-items: start; }
+}
+
+/* The tray and its message stay in the window, so a very long message makes the tray smaller. */
+@media (orientation: landscape) and (width >= 35.5rem) {
+  .setting { position: sticky; inset-block: 0; max-height: calc(100dvh - 4rem); }
+}
+
+/* A small sideways window gives the tray its whole height, and the rest goes beside it. The message
+   comes last, so that the ticket's buttons stay put. Each part's own sheet has this query too. */
+@media (orientation: landscape) and (width >= 35.5rem) and ((width <= 52rem) or (height <= 32rem)) {
+  .diner {
+    grid-template:
+      "stage sign" auto
+      "stage ticket" minmax(0, max-content)
+      "stage message" minmax(min-content, 1fr)
+      / minmax(0, 1fr) clamp(17.5rem, 42vw, 22rem);
+    column-gap: 0.25rem;
+    height: max(100dvh, 17.5rem);
+    padding: 0 0.25rem;
+  }
+
+  main, .setting { display: contents; }
 }

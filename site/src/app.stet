@@ -48,7 +48,7 @@ view Page() {
       </button>
     </header>
     <main>
-      <div><Stage/><Message/></div>
+      <div class="setting"><Stage/><Message/></div>
       <Ticket/>
     </main>
     if panels.shown == some(:menu) { <Picker on.close={panels.close()}/> }

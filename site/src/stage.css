@@ -4,13 +4,20 @@
   /* The tray is as large as fits between the sign above it and the message below. */
   --reserved: 10rem;
   --tallest: max(13rem, 100dvh - var(--reserved) - 2 * var(--button));
+  container-type: size;
+  height: calc(min(var(--tallest), min(45rem, 100cqw - 2 * var(--side)) / var(--aspect)) + 2 * var(--button));
+}
+
+/* The tray and its four buttons fill whatever room the stage is really given. */
+.cross {
   display: grid;
   grid-template:
     ". up ." var(--button)
     "left tray right" auto
     ". down ." var(--button)
-    / var(--side) minmax(0, min(45rem, var(--tallest) * var(--aspect))) var(--side);
-  justify-content: center;
+    / var(--side) minmax(0, min(45rem, (100cqh - 2 * var(--button)) * var(--aspect))) var(--side);
+  place-content: center;
+  height: 100%;
 }
 
 .tray {
@@ -106,4 +113,9 @@ canvas {
   .tilt-left, .tilt-right { width: 1.4rem; }
   .tilt-left { justify-self: start; }
   .tilt-right { justify-self: end; }
+}
+
+@media (orientation: landscape) and (width >= 35.5rem) and ((width <= 52rem) or (height <= 32rem)) {
+  .stage { grid-area: stage; height: auto; }
+  .stamp { bottom: calc(100% - 0.75rem); }
 }

@@ -17,42 +17,44 @@ pub view Stage() {
   live floor = play.game.tray.floor
 
   <div class="stage" style.--aspect={span(@floor.columns) / span(@floor.rows)}>
-    <div
-      class="tray"
-      style.--lean-x={aim.lean.0}
-      style.--lean-y={aim.lean.1}
-      on.pointerdown={aim.press(event)}
-      on.pointermove={aim.move(event)}
-      on.pointerup={aim.lift(event)}
-      on.pointercancel={aim.cancel(event)}
-    >
-      <canvas
-        role="img"
-        aria-label={words.of_tray(play.game.tray)}
-        on.mount={await animate(element)}
-      ></canvas>
-      if play.outcome == :served {
-        <div class="stamp">
-          "Order up!" <Stars count={play.game.puzzle.stars(play.game.tilts.size)}/>
-        </div>
+    <div class="cross">
+      <div
+        class="tray"
+        style.--lean-x={aim.lean.0}
+        style.--lean-y={aim.lean.1}
+        on.pointerdown={aim.press(event)}
+        on.pointermove={aim.move(event)}
+        on.pointerup={aim.lift(event)}
+        on.pointercancel={aim.cancel(event)}
+      >
+        <canvas
+          role="img"
+          aria-label={words.of_tray(play.game.tray)}
+          on.mount={await animate(element)}
+        ></canvas>
+        if play.outcome == :served {
+          <div class="stamp">
+            "Order up!" <Stars count={play.game.puzzle.stars(play.game.tilts.size)}/>
+          </div>
+        }
+      </div>
+      for direction in Direction.all {
+        <button
+          class="plain tilt tilt-{direction.name}"
+          aria-label="Tilt {direction.name}"
+          disabled={play.outcome != :playing}
+          class.aimed={aim.preview?.direction == some(direction)}
+          on.click={
+            aim.end_key_preview()
+            play.tilt(direction)
+          }
+          on.pointerenter={if not event.touch { aim.point_at(direction) }}
+          on.pointerleave={aim.point_at(none)}
+        >
+          <Icon name={icons.chevron_up}/>
+        </button>
       }
     </div>
-    for direction in Direction.all {
-      <button
-        class="plain tilt tilt-{direction.name}"
-        aria-label="Tilt {direction.name}"
-        disabled={play.outcome != :playing}
-        class.aimed={aim.preview?.direction == some(direction)}
-        on.click={
-          aim.end_key_preview()
-          play.tilt(direction)
-        }
-        on.pointerenter={if not event.touch { aim.point_at(direction) }}
-        on.pointerleave={aim.point_at(none)}
-      >
-        <Icon name={icons.chevron_up}/>
-      </button>
-    }
   </div>
 }
 

@@ -60,7 +60,7 @@ dd { margin: 0; font: 700 2rem / 1.1 var(--font-sans); }
 .tools button:enabled:hover { background: #ecd6a2; }
 
 /* On a phone the buttons come first, so that they're within reach of the tray. */
-@media (max-width: 52rem) and (orientation: portrait), (width < 40rem), (max-height: 32rem) {
+@media (max-width: 52rem), (max-height: 32rem) {
   .ticket { gap: 0.7rem; padding: 0.7rem 0.9rem 1.6rem; }
   .tools { grid-template-columns: repeat(5, auto); order: -2; gap: 0.3rem; }
   .tools button { flex-direction: column; gap: 0.1rem; height: auto; padding: 0.4rem 0; font-size: 0.75rem; }
@@ -69,4 +69,10 @@ dd { margin: 0; font: 700 2rem / 1.1 var(--font-sans); }
   dl div { display: flex; align-items: baseline; justify-content: center; gap: 0.5rem; }
   dd { font-size: 1.4rem; }
   h2 { font-size: 1.35rem; }
+}
+
+/* It scrolls by itself here, so that the tray and the message stay in view. */
+@media (orientation: landscape) and (width >= 35.5rem) and ((width <= 52rem) or (height <= 32rem)) {
+  .ticket { grid-area: ticket; padding-inline: 0.5rem; overflow-y: auto; }
+  .parked { white-space: normal; }
 }

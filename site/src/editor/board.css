@@ -1,7 +1,7 @@
-/* The tray is as large as fits in a square of --room, so nothing else moves as it's resized. */
+/* The tray is as large as fits in the square that it's given, so nothing else moves as it's resized. */
 .board {
   position: relative;
-  width: calc(var(--room) * min(1, var(--aspect)));
+  width: calc(100cqmin * min(1, var(--aspect)));
   aspect-ratio: var(--aspect);
   user-select: none;
 }

@@ -46,7 +46,7 @@ pub view Editor(on.close) {
     </header>
     <Judge on.play={on.close()}/>
     <div class="workshop">
-      <div>
+      <div class="easel">
         <div class="room"><Board/></div>
         <p id="notice" role="status" class.news={draft.notice != ""}>
           {if draft.notice == "" { @prompt } else { draft.notice }}

@@ -13,7 +13,7 @@ p { flex: 1; margin: 0; color: var(--cream); font-size: 1.05rem; font-weight: 70
 button { flex: none; min-height: 2.4rem; font-weight: 700; }
 button:not(.primary) { background: #f3e4c0; }
 
-@media (width < 38rem) {
+@media (width < 38rem), (height <= 32rem) {
   .judge { padding-left: 0.6rem; }
   p { font-size: 0.85rem; }
   button { padding-inline: 0.5rem; font-size: 0.8rem; }
