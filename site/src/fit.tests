@@ -161,3 +161,14 @@ test "and so is all that the editor says" with Copier = Refusing {} {
     expect tab.bounding_box(square("A1")).width >= 28.0
   }
 }
+
+test "the stamp on a tall tray's rim is in view too" {
+  set_time_limit(120s)
+  tab = open_phone("/?own=3x6-A6u0A2-sA2", 568, 280)
+  tilt(tab, "up")
+  for (width, height) in sideways {
+    tab.resize(width, height)
+    stamp = tab.bounding_box(css(".stamp"))
+    expect stamp.x >= 0.0 and stamp.y >= 0.0
+  }
+}

@@ -117,5 +117,5 @@ canvas {
 
 @media (orientation: landscape) and (width >= 35.5rem) and ((width <= 52rem) or (height <= 32rem)) {
   .stage { grid-area: stage; height: auto; }
-  .stamp { bottom: calc(100% - 0.75rem); }
+  .stamp { bottom: calc(100% - 0.62em); }
 }
