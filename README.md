@@ -105,8 +105,8 @@ The brief left the details open, and these are the ones that were chosen.
 
 ## Making a tray
 
-- In the menu, Make a tray opens the draft, and Edit a copy first replaces it with the start of the
-  tray that's out. The first draft is a bare 5 by 5. Editing never changes a game or a score.
+- In the menu, Make a tray opens the draft, and Edit a copy replaces it with the start of the tray
+  that's out. The first draft is a bare 5 by 5. Editing never changes a game or a score.
 - Edit a copy first asks "Replace your draft?", unless the draft is the bare 5 by 5, is the same as
   the copy, or is listed in Your trays. Keep it, or Escape, returns to the menu and changes nothing.
   The browser's Back and Forward count as Keep it.
@@ -214,8 +214,9 @@ that moves or knocks a bottle. Every turn that a game plays is proved to satisfy
   "It can't be served." only when that's so. "It needs no eruption." goes with a par exactly when
   some way that short leaves every bottle sealed. The wording, and that the verdict shown is the
   present draft's, are only tested.
-- A tray is "too tangled to check" only if, at some depth of 8 tilts or more, there's no way yet and
-  over 20,000 really different positions can be reached. No such tray gets a par or goes on ice.
+- The check calls a tray too tangled only if, after 8 tilts or more, there's no way yet and it has
+  met over 20,000 really different positions. A tray like that never gets a par, on ice or not. The
+  editor takes a shorter look first, and that it never says "too tangled" from that is only tested.
 - A layout's code reads back as exactly that layout, so no two share one. Putting it in an address,
   taking it out, and filing scores and tilts under it are only tested.
 - With up to three bottles in the order, each has a flavor that no other bottle has.
@@ -263,7 +264,7 @@ Your trays, and editor/ is the editor. menu.stet has the trays, as diagrams. ice
 ice, and cooler.stet runs that search in the background. play.stet holds the game, which changes at
 once, and show.stet lets the screen catch up by way of playback.stet. kept.stet has the rules for
 coming back to a tray, and progress.stet does the saving. address.stet reads and writes addresses.
-paint/ draws the canvas, and app.stet puts the page together.
+paint/ draws the canvas, and app.stet puts the page together. fit.tests measures it on phones.
 
 Of Stet's own parts, it uses the look, icons, dialog, shortcuts, extra/undo and extra/gestures. It
 leaves toasts, because a message has to stay under the tray until the next tilt, and tooltips,

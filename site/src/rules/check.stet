@@ -50,6 +50,7 @@ pub fn check(start: Tray, limit: Limit = full_limit) -> Finding {
     }
 
     if frontier.depth >= limit.tilts and frontier.seen.size > limit.positions {
+      // Each tray that has been seen is a really different position.
       prove every a in frontier.seen {
         every b in frontier.seen { a == b or not is_same_position(a, b) }
       } by {
@@ -60,6 +61,7 @@ pub fn check(start: Tray, limit: Limit = full_limit) -> Finding {
       return :too_tangled
     }
 
+    // There are no more positions at this depth than have been seen, so it's within the limit.
     prove every positions: List<Tray> {
       not is_tangle(start, limit, frontier.depth, positions)
     } by {
