@@ -8,17 +8,17 @@ import ./rules/grid { Cell }
 with test_tabs
 
 // A touch screen has larger buttons than a window of the same size.
-fn open_phone(address: Str, width: Int, height: Int) -> BrowserTab {
-  tab = open_blank_tab(browser: "phone")
+pub fn open_phone(address: Str, width: Int, height: Int, is_calm: Bool = true) -> BrowserTab {
+  tab = open_blank_tab(browser: if is_calm { "phone" } else { "animated phone" })
   tab.add_touch_screen()
   tab.set_frame_rate(5)
-  tab.set_reduced_motion(true)
+  tab.set_reduced_motion(is_calm)
   tab.resize(width, height)
   tab.visit(address)
   tab
 }
 
-fn expect_to_fit_across(tab: BrowserTab, width: Int) {
+pub fn expect_to_fit_across(tab: BrowserTab, width: Int) {
   expect not tab.overflows_horizontally(css("html, dialog, .controls"))
   for box in tab.bounding_boxes(css("button, canvas, h1, dialog")) {
     expect box.x >= 0.0 and box.x + box.width <= F64(width)
@@ -73,7 +73,7 @@ test "with touch, every screen fits every width from 320 pixels, either way up" 
 }
 
 // The tray and each match for `words` are wholly in the window, and none of those lies on the tray.
-fn expect_in_view(tab: BrowserTab, tray: Str, words: Str, width: Int, height: Int) {
+pub fn expect_in_view(tab: BrowserTab, tray: Str, words: Str, width: Int, height: Int) {
   picture = tab.bounding_box(css(tray))
   said = tab.bounding_boxes(css(words))
   expect not said.any(box => box.overlaps(picture))

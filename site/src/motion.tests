@@ -1,0 +1,127 @@
+// With animations on, the page still stays put on a phone.
+import test_tabs { BoundingBox, BrowserTab, css, wait }
+import ./fit { expect_in_view, expect_to_fit_across, open_phone }
+import ./player { status, watch }
+
+with test_tabs
+
+const page = css("html")
+const stamp = css(".stamp")
+
+// The page is no wider than the screen, and a swipe to the left across the title doesn't move it.
+fn expect_to_stay_put(tab: BrowserTab, width: Int) {
+  title = css("h1")
+  before = tab.bounding_box(title)
+  tab.finger_down(title, before.width - 2.0, 10.0)
+  tab.finger_move(title, 0.0, 10.0)
+  tab.finger_up()
+  expect tab.bounding_box(title) == before
+  expect_to_fit_across(tab, width)
+}
+
+// CSS animations go by the real clock, which `wait` doesn't move, so this keeps looking.
+fn expect_stamp_to_land(tab: BrowserTab, place: BoundingBox) {
+  for _ in 0..1000 {
+    expect not tab.overflows_horizontally(page)
+    if tab.bounding_box(stamp) == place { break }
+  }
+
+  expect tab.bounding_box(stamp) == place
+}
+
+fn tap_tilts(tab: BrowserTab, directions: Str) {
+  for direction in directions.words() { tab.tap("Tilt {direction}") }
+  watch(tab)
+}
+
+// Serves a tray with reduced motion, and then with animations in the tab that's returned. The page
+// has to stay put in both, and the stamp has to end in the same place.
+fn serve(query: Str, directions: Str, width: Int, height: Int) -> BrowserTab {
+  calm = open_phone("/?{query}", width, height)
+  tap_tilts(calm, directions)
+  expect_to_stay_put(calm, width)
+  place = calm.bounding_box(stamp)
+  calm.close()
+
+  tab = open_phone("/?{query}", width, height, is_calm: false)
+  tap_tilts(tab, directions)
+  expect_stamp_to_land(tab, place)
+  wait(3s)
+  expect_to_stay_put(tab, width)
+  tab
+}
+
+fn is_in_view(tab: BrowserTab, parts: Str, width: Int, height: Int) -> Bool {
+  tab.bounding_boxes(parts).all(box => {
+    box.x >= 0.0
+      and box.x + box.width <= F64(width)
+      and box.y >= 0.0
+      and box.y + box.height <= F64(height)
+  })
+}
+
+test "the narrowest phone stays put when a tray is served, and when Redo serves it again" {
+  set_time_limit(120s)
+  tab = serve("tray=1", "left up right", 320, 568)
+  expect tab.count(css(".stamp .earned")) == 3
+  expect is_in_view(tab, css(".stamp, .stamp .earned"), 320, 568)
+  place = tab.bounding_box(stamp)
+  tab.tap("Undo")
+  expect tab.count(stamp) == 0
+  tab.tap("Redo")
+  expect_stamp_to_land(tab, place)
+  expect_to_stay_put(tab, 320)
+}
+
+test "so do ordinary phones, with both buttons in view" {
+  set_time_limit(120s)
+  (width, height) = each((360, 740), (375, 667), (390, 844), (412, 915))
+  tab = serve("tray=6", "down right", width, height)
+  for button in ["Next tray", "Again on ice"] { expect is_in_view(tab, button, width, height) }
+}
+
+test "it stays put when the tallest or the widest tray is served" {
+  set_time_limit(120s)
+  (code, directions) = each(("3x6-A6u0A2-sA2", "up"), ("6x3-A1u0F3", "right down"))
+  tab = serve("own={code}", directions, 320, 568)
+  expect is_in_view(tab, stamp, 320, 568)
+}
+
+test "a phone held sideways stays put, with the stamp, the tray and the message in view" {
+  set_time_limit(120s)
+  tab = serve("tray=6", "down right", 568, 280)
+  expect status(tab) == "Served in 2 tilts. That can't be beaten."
+  expect tab.texts(css(".message button")) == ["Next tray", "Again on ice"]
+  expect_in_view(tab, ".tray", ".message p, .message button", 568, 280)
+  expect is_in_view(tab, stamp, 568, 280)
+}
+
+test "a served page still scrolls down to the last bottle, and can be zoomed" {
+  set_time_limit(120s)
+  tab = serve("tray=1", "left up right", 320, 568)
+  last_bottle = css(".ticket li:last-child")
+  expect not is_in_view(tab, last_bottle, 320, 568)
+  message = css(".message")
+  tab.finger_down(message, 10.0, 10.0)
+  tab.finger_move(message, 10.0, -350.0)
+  tab.finger_up()
+  expect is_in_view(tab, last_bottle, 320, 568)
+  viewport = tab.attribute(css("meta[name=viewport]"), "content")
+  expect viewport == "width=device-width, initial-scale=1"
+}
+
+test "the stamp comes down from a larger size, even on the narrowest phone" {
+  set_time_limit(120s)
+  tab = serve("tray=1", "left up right", 320, 568)
+  place = tab.bounding_box(stamp)
+
+  // A busy machine may look too late, so it gets several tries.
+  var widest = 0.0
+  for _ in 0..20 {
+    for key in ["z", "y"] { tab.press(key) }
+    widest = tab.bounding_box(stamp).width
+    if widest > 1.2 * place.width { break }
+  }
+
+  expect widest > 1.2 * place.width
+}
