@@ -125,3 +125,56 @@ test "the stamp comes down from a larger size, even on the narrowest phone" {
 
   expect widest > 1.2 * place.width
 }
+
+// Follows whatever is moving until the tray and the stamp have been still for several looks.
+fn expect_to_fit_while_moving(tab: BrowserTab, width: Int) {
+  var last = List<BoundingBox>(), still_looks = 0
+  while still_looks < 4 {
+    expect not tab.overflows_horizontally(page)
+    boxes = tab.bounding_boxes(css(".tray canvas, .stamp, button"))
+    expect boxes.all(box => box.x >= 0.0 and box.x + box.width <= F64(width))
+    still_looks = if boxes == last { still_looks + 1 } else { 0 }
+    last = boxes
+  }
+}
+
+// Each is so high that even the tallest tray has its whole width. The last three lie just past a
+// size at which the layout or the stamp's lettering changes.
+const upright: List<(Int, Int)> = [
+  (320, 900), (360, 900), (412, 1004), (480, 1200), (481, 1200), (568, 1200), (761, 1600),
+]
+
+// Down serves each of these: the tallest tray, a square one and the widest.
+const shapes: List<Text> = ["3x6-A1u0A6", "4x4-A1u0A4", "6x3-A1u0A3"]
+
+test "however a tray comes to be served, nothing that moves ever passes the side of the screen" {
+  set_time_limit(240s)
+  tab = open_phone("/?own={shapes[each(0..shapes.size)]}", 320, 568, is_calm: false)
+  for (width, height) in upright {
+    tab.resize(width, height)
+
+    // By a tilt, by Redo, and by undoing a restart.
+    for keys in ["r down", "z y", "r z"] {
+      for key in keys.words() { tab.press(key) }
+      watch(tab)
+      expect tab.count(stamp) == 1
+      expect_to_fit_while_moving(tab, width)
+    }
+  }
+}
+
+test "nor does it however far a drag leans the tray" {
+  set_time_limit(240s)
+  tab = open_phone("/?own={shapes[each(0..shapes.size)]}", 320, 568, is_calm: false)
+  tray = css(".tray")
+  for (width, height) in upright {
+    tab.resize(width, height)
+    tab.finger_down(tray, 120.0, 120.0)
+    for (x, y) in [(1, 0), (1, 1), (0, 1), (-1, 1), (-1, 0), (-1, -1), (0, -1), (1, -1)] {
+      tab.finger_move(tray, F64(120 + 100 * x), F64(120 + 100 * y))
+      expect_to_fit_while_moving(tab, width)
+    }
+
+    tab.cancel_touch()
+  }
+}
