@@ -5,6 +5,7 @@ import ./player { status, watch }
 
 with test_tabs
 
+const index_html: [u8] = embed "../index.html"
 const page = css("html")
 const stamp = css(".stamp")
 
@@ -19,7 +20,9 @@ fn expect_to_stay_put(tab: BrowserTab, width: Int) {
   expect_to_fit_across(tab, width)
 }
 
-// CSS animations go by the real clock, which `wait` doesn't move, so this keeps looking.
+// CSS animations go by the real clock, which `wait` doesn't move, so this keeps looking. Only a
+// stamp that follows a turn is seen arriving, since one that a step such as Redo brings has landed
+// already.
 fn expect_stamp_to_land(tab: BrowserTab, place: BoundingBox) {
   for _ in 0..1000 {
     expect not tab.overflows_horizontally(page)
@@ -106,8 +109,7 @@ test "a served page still scrolls down to the last bottle, and can be zoomed" {
   tab.finger_move(message, 10.0, -350.0)
   tab.finger_up()
   expect is_in_view(tab, last_bottle, 320, 568)
-  viewport = tab.attribute(css("meta[name=viewport]"), "content")
-  expect viewport == "width=device-width, initial-scale=1"
+  expect index_html.contains(`<meta name="viewport" content="width=device-width, initial-scale=1">`)
 }
 
 test "the stamp comes down from a larger size, even on the narrowest phone" {
@@ -118,7 +120,8 @@ test "the stamp comes down from a larger size, even on the narrowest phone" {
   // A busy machine may look too late, so it gets several tries.
   var widest = 0.0
   for _ in 0..20 {
-    for key in ["z", "y"] { tab.press(key) }
+    tab.press("z")
+    tap_tilts(tab, "right")
     widest = tab.bounding_box(stamp).width
     if widest > 1.2 * place.width { break }
   }
