@@ -42,6 +42,9 @@ The brief left the details open, and these are the ones that were chosen.
 ## On a small screen
 
 - The game, the menu and the editor fit from 320 pixels wide, with a mouse or with touch.
+- From that width, a page that isn't zoomed never slides sideways, with animations on or off, and
+  nothing is cut off to achieve that. So the "Order up!" stamp comes down from a size that fits the
+  screen, and on a phone a tall tray tips less. Enlarged text counts as zooming.
 - In a sideways window from 568 wide and 280 high, whatever the game or the editor says is in view
   without scrolling, and clear of the tray. Only the "Order up!" stamp sits on the tray's rim.
 - In a small sideways window the tray has the whole height. The words go beside it, under the ticket
@@ -252,6 +255,8 @@ which game a key or a button acts on, or about what's drawn.
   tested, but nobody has listened to them.
 - That the longest things that are said, such as an address that the browser won't copy, are in view
   in sideways windows. Touch is emulated, and no real phone has been tried.
+- That the page stays put with animations on, as the stamp arrives after a tilt, once Redo or Undo
+  has brought it back, and however far the tray leans.
 - On ice: which of the 24 have an iced version, par by a second search, the button, a tray that's
   too tangled, and an iced and an ordinary tray played at once in two tabs.
 - The editor by mouse, touch and keyboard, its fit, its slow checks, the kept draft, and Your trays.
@@ -264,7 +269,8 @@ Your trays, and editor/ is the editor. menu.stet has the trays, as diagrams. ice
 ice, and cooler.stet runs that search in the background. play.stet holds the game, which changes at
 once, and show.stet lets the screen catch up by way of playback.stet. kept.stet has the rules for
 coming back to a tray, and progress.stet does the saving. address.stet reads and writes addresses.
-paint/ draws the canvas, and app.stet puts the page together. fit.tests measures it on phones.
+paint/ draws the canvas, and app.stet puts the page together. fit.tests measures it on phones,
+and motion.tests does so with animations on.
 
 Of Stet's own parts, it uses the look, icons, dialog, shortcuts, extra/undo and extra/gestures. It
 leaves toasts, because a message has to stay under the tray until the next tilt, and tooltips,

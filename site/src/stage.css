@@ -1,6 +1,7 @@
 .stage {
   --button: clamp(2.25rem, 6vmin, 3.25rem);
   --side: var(--button);
+  --pitch: 13deg;
   /* The tray is as large as fits between the sign above it and the message below. */
   --reserved: 10rem;
   --tallest: max(13rem, 100dvh - var(--reserved) - 2 * var(--button));
@@ -41,7 +42,7 @@ canvas {
 
 @media (prefers-reduced-motion: no-preference) {
   canvas {
-    transform: rotateY(calc(var(--lean-x) * 13deg)) rotateX(calc(var(--lean-y) * -13deg));
+    transform: rotateY(calc(var(--lean-x) * 13deg)) rotateX(calc(var(--lean-y) * -1 * var(--pitch)));
     transition: transform 0.2s ease-out;
   }
 }
@@ -67,7 +68,9 @@ canvas {
   rotate: -3deg;
 }
 
-@keyframes stamp { from { opacity: 0; scale: 2.2; } }
+/* Whatever passes the side of the screen widens the page, even for a moment. So the stamp, which is
+   under 12em wide, starts no wider than the screen. 1.3 is for a browser that can't divide lengths. */
+@keyframes stamp { from { opacity: 0; scale: 1.3; scale: min(2.2, 100vw / 12em); } }
 
 @media (prefers-reduced-motion: no-preference) {
   .stamp { animation: stamp 0.25s ease-in; }
@@ -106,9 +109,10 @@ canvas {
   .stage { --reserved: 13rem; }
 }
 
-/* A phone has no width to spare, so the side buttons lie over the rim. */
+/* A phone has no width to spare, so the side buttons lie over the rim. A tall tray tips less, or its
+   nearer end would swing past the side of the screen. */
 @media (max-width: 30rem) {
-  .stage { --side: 0.6rem; }
+  .stage { --side: 0.6rem; --pitch: calc(13deg * min(1, var(--aspect))); }
   .tilt { background: #1f6566; }
   .tilt-left, .tilt-right { width: 1.4rem; }
   .tilt-left { justify-self: start; }
