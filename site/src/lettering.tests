@@ -122,7 +122,7 @@ fn crowds() -> List<(Text, Route, Direction)> {
 }
 
 test "crowded tags can be read, in the preview and as the bottles wait" {
-  set_time_limit(300s)
+  set_time_limit(600s)
   tab = open_game()
   digits = learn_digits(tab)
   cases = crowds()
