@@ -44,7 +44,7 @@ The brief left the details open, and these are the ones that were chosen.
 - The game, the menu and the editor fit from 320 pixels wide, with a mouse or with touch.
 - From that width, a page that isn't zoomed never slides sideways, with animations on or off, and
   nothing is cut off to achieve that. So the "Order up!" stamp comes down from a size that fits the
-  screen, and on a phone a tall tray tips less. Enlarged text counts as zooming.
+  screen, and on a phone a tall tray tips less.
 - In a sideways window from 568 wide and 280 high, whatever the game or the editor says is in view
   without scrolling, and clear of the tray. Only the "Order up!" stamp sits on the tray's rim.
 - In a small sideways window the tray has the whole height. The words go beside it, under the ticket
@@ -142,7 +142,7 @@ The brief left the details open, and these are the ones that were chosen.
 - One plays like any other. Its Best and kept tilts belong to that exact layout, even if it copies a
   tray on the menu, and its stars don't count toward the 72. Next tray leads to a surprise.
 - A hint has the check's limit. If it gives up, it says "I can't see a way from here.", and how many
-  tilts to undo to reach a way that it can see. That's the nearest, unless more than 16 tangled
+  tilts to undo to reach a way that it can see. That's the nearest, unless 16 or more tangled
   positions lie in between. "There's no way" is said only when that's certain. Meanwhile it says
   "Looking for a way…", and the hint is dropped if the game moves on.
 - Your trays, in the menu, lists each one that was opened by Play it or given a counted tilt. The
@@ -150,6 +150,17 @@ The brief left the details open, and these are the ones that were chosen.
   score and its kept tilts, and another tilt or Play it lists it again.
 - Play it is like choosing from the menu, so it restarts a tray that's already out.
 - On a phone, a tall tray is drawn smaller, so that the row with Undo stays in view.
+
+## Known limits
+
+- In a light high-contrast theme, the Sound button and the present tray's name in the menu can't be
+  read.
+- Enter doesn't mean Next tray if a dialog was open as the tray was served.
+- "There's no such tray." stays after choosing the tray that's already out, if it has no tilts.
+- With 16 or more tangled positions in between, a hint can say to undo more tilts than are needed.
+  With just 16, that's one tilt more.
+- After 1,000 tilts, a hint can ask for more Undo than there is.
+- Enlarged text counts as zooming, so with it a narrow page can slide sideways.
 
 ## What's proved
 
