@@ -43,6 +43,13 @@ test "shaking the order loses it, and the last tilt can be taken back" {
   expect figure(tab, "tilts") == "4" and lines(tab) == ["Cherry", "fizz 4/5"]
 }
 
+test "a loss names each ordered bottle that erupted" {
+  tab = open_game("/?own=3x3-A2u4A1-C2u4C1-sA1-sC1")
+  tilt(tab, "down")
+  expect status(tab) == "The cherry and the blueberry erupted, and the order has to arrive sealed."
+  expect tab.is_visible("Take it back")
+}
+
 test "undo, redo and restart, of which restart can be undone too" {
   tab = open_game()
   expect tab.is_disabled("Undo") and tab.is_disabled("Redo") and tab.is_disabled("Restart")

@@ -98,3 +98,22 @@ test "a hint on ice gives up as one on a homemade tray does" {
   tilt(tab, "up right down")
   expect slow_hint(tab) == "There's no way to serve it from here. Undo 2 tilts."
 }
+
+test "a hint comes at once on the menu's trays, and on ice if the way is near" {
+  (query, hint) = each(
+    ("tray=24", "Tilt up. It takes 8 tilts from here."),
+    ("tray=2&ice=1", "Tilt right. It takes 4 tilts from here."),
+  )
+
+  tab = open_game("/?{query}")
+  tab.press("h")
+  expect status(tab) == hint
+}
+
+test "a hint on ice says that it's looking if the way is far" {
+  set_time_limit(120s)
+  tab = open_game("/?tray=19&ice=1")
+  tab.press("h")
+  expect status(tab) == "Looking for a way…"
+  expect becomes_true(10s, () => status(tab) == "Tilt right. It takes 17 tilts from here.")
+}

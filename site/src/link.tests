@@ -49,6 +49,23 @@ test "a link can be copied during a turn, and from a tray that's served or lost"
   expect status(tab) == usual
 }
 
+test "what Copy link says outlasts a turn and an idle key, until something else is said" {
+  tab = open_game("/?tray=2")
+  tab.press("right")
+  expect status(tab) == ""
+  tab.click("Copy link")
+  expect status(tab) == "Link copied."
+  wait(5s)
+  expect status(tab) == "Link copied."
+  tab.press("h")
+  expect status(tab) == "Tilt left. It takes 1 tilt from here."
+  tab.click("Copy link")
+  tab.press("y")
+  expect status(tab) == "Link copied."
+  tab.press("z")
+  expect status(tab) == "Undone."
+}
+
 type Refusing {}
 
 Refusing is Copier {

@@ -1,5 +1,5 @@
 import test_tabs { BrowserTab, css }
-import ./player { choose, figure, layout, lines, open_game, status, tilt }
+import ./player { choose, figure, layout, lines, open_game, status, tilt, title }
 import ./words
 
 with test_tabs
@@ -126,4 +126,29 @@ test "with no room to keep a tilt, the game goes on, and doesn't come back to an
   expect figure(tab, "tilts") == "2"
   tab.reload()
   expect is_fresh(tab)
+}
+
+test "what an earlier version saved still opens, for every kind of tray" {
+  set_time_limit(120s)
+  tab = open_game()
+  best = `{"After You":3,"After You, on ice":5,"Surprise No. 7":8,"4x4-C4u0C2-gA1-gD2":4}`
+  tab.store(:local, "do-not-shake.scores", `{"best":` + best + `,"last_opened":"Bank Shot"}`)
+  tab.store(:local, "do-not-shake.tilts/After You, on ice", "down")
+  tab.store(:local, "do-not-shake.tilts/4x4-C4u0C2-gA1-gD2", "left up")
+  tab.store(:local, "do-not-shake.yours", `{"pars":{"4x4-C4u0C2-gA1-gD2":3}}`)
+  tab.visit("/")
+  expect title(tab) == "Bank Shot"
+  tab.click("Menu")
+  expect figure(tab, "total") == "2 of 72 stars"
+  expect tab.texts(css(".yours .title")) == ["4 by 4, par 3"]
+  expect tab.attribute(css(".yours .stars"), "aria-label") == "2 of 3 stars"
+  for (query, figures) in [
+    ("tray=6", "0 2 3"),
+    ("tray=6&ice=1", "1 5 5"),
+    ("surprise=7", "0 4 8"),
+    ("own=4x4-C4u0C2-gA1-gD2", "2 3 4"),
+  ] {
+    tab.visit("/?{query}")
+    expect ["tilts", "par", "best"].map(id => figure(tab, id)).join(" ") == figures
+  }
 }

@@ -1,4 +1,5 @@
 import test_tabs { BrowserTab, css, open_blank_tab, wait }
+import ./editor/maker { edit_a_copy, kept, verdict }
 import ./player { choose, figure, open_game, status, tilt, title }
 
 fn picture(tab: BrowserTab) -> Text? { tab.attribute(css(".tray canvas"), "aria-label") }
@@ -91,4 +92,19 @@ test "the first and last addresses open, and so does the slowest surprise to mak
     tab.visit("/?surprise={number}")
     expect title(tab) == "Surprise No. {number}"
   }
+}
+
+// Links, scores and kept tilts all go by a tray's number or date, so that must never mean another.
+test "a made-up tray never changes" with test_tabs {
+  set_time_limit(120s)
+  (query, draft) = each(
+    ("surprise=1", "5x5-B5u1C3-C4d1D4-C5r2-C1u2-gB2-gD3-gE3"),
+    ("surprise=40645", "5x5-C2r1A1-D1u0C5-B1d2-E5l3-gE1-gB2-gA3-gD3-gA5"),
+    ("surprise=99999", "5x5-C2l1A1-E1u1C1-B2l4-C3u2-gD3-gA4-gA5"),
+    ("special=2000-01-01", "5x5-B2r1A1-E1l0B5-C5u4-B4l4-gA2-gB3-gD3-gC4-gE5"),
+  )
+
+  tab = open_game("/?{query}")
+  edit_a_copy(tab)
+  expect kept(tab) == draft and verdict(tab) == "Par 6."
 }

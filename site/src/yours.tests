@@ -63,3 +63,21 @@ test "nothing that's listed in storage sets out a tray without a solution, or gi
   tab.click(css(".yours .title", text: "4 by 4, par 4294967295"))
   expect figure(tab, "par") == "1" and listed(tab)[0] == "4 by 4, par 1"
 }
+
+test "a homemade copy of a menu's tray is marked alone, and choosing it again is a restart" {
+  set_time_limit(120s)
+  tab = open_game("/?tray=2")
+  tab.visit(first)
+  tilt(tab, "left")
+  tab.click("Menu")
+  expect tab.texts(css("[aria-current=true] .title")) == ["4 by 4, par 3"]
+  for targets in [[css(".yours .title")].list(), ["Menu", "Edit a copy", "Play it"]] {
+    for target in targets { tab.click(target) }
+    expect status(tab) == "Here's a fresh tray." and figure(tab, "tilts") == "0"
+    tab.click("Undo")
+    expect figure(tab, "tilts") == "1"
+  }
+
+  tab.back()
+  expect tab.address() == "/?tray=2"
+}
