@@ -1,5 +1,5 @@
 import test_tabs { css }
-import ./player { figure, lines, open_game, status, tilt, watch }
+import ./player { figure, layout, lines, open_game, status, tilt, watch }
 
 with test_tabs
 
@@ -28,7 +28,7 @@ test "a tray is served, and the next one starts afresh" {
   tilt(tab, "right")
   expect status(tab) == "Tilted right. Bottle 2 erupted."
   expect lines(tab) == ["Cherry", "fizz 3/5", "Spare", "empty"]
-  expect tab.attribute(css("canvas"), "aria-label")
+  expect layout(tab)
     == "A tray of 5 columns and 4 rows. Bottle 1 at E2, cap down, coaster at D2. "
       + "Bottle 2 at D4, cap up. Glasses at C1, B3. Syrup at D2, D3, D4."
 }

@@ -2,7 +2,7 @@
 import test_tabs { BrowserTab, css, open_blank_tab }
 import ./editor/maker { copy_link, notice, square }
 import ./link { Copier }
-import ./player { status, tilt }
+import ./player { Refusing, status, tilt }
 import ./rules/grid { Cell }
 
 with test_tabs
@@ -107,14 +107,8 @@ const sideways: List<(Int, Int)> = [
   (1280, 280), (1280, 800),
 ]
 
-// The longest thing that's ever said is an address that the browser won't copy.
-type Refusing {}
-
-Refusing is Copier {
-  fn write(self, _text: Str) -> Copier.write { :refused }
-}
-
-// Six bottles, and syrup on every square. Down serves it.
+// The longest thing that's ever said is an address that the browser won't copy. This tray has six
+// bottles, and syrup on every square. Down serves it.
 fn longest_code() -> Text {
   syrup = List.filled_by(36, i => "-s{Cell { column: i % 6, row: i / 6 }.name()}")
   "6x6-A1u0A2-B1u0B2-C1u0C2-D1u0-E1u0-F1u0{syrup.join("")}"

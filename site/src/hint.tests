@@ -1,5 +1,5 @@
-import test_tabs { BrowserTab, becomes_true, css, wait }
-import ./player { figure, lines, open_game, status, tilt }
+import test_tabs { becomes_true, css, wait }
+import ./player { figure, follow_hints, lines, open_game, slow_hint, status, tilt }
 
 with test_tabs
 
@@ -26,27 +26,13 @@ test "a hint says how far back a dead end began" {
 
 const tangled = "/?own=6x6-F1r0C4-B5l3-B2u3-A6u0A4-B3u4-E4r4-gF2-gE3-gF4-gA5"
 
-fn slow_hint(tab: BrowserTab) -> Text {
-  tab.press("h")
-  expect becomes_true(10s, () => status(tab) != "Looking for a way…")
-  status(tab)
-}
-
-fn follow_hints(tab: BrowserTab, par: Int) {
-  for left in reverse 1..=par {
-    (way, rest) = slow_hint(tab).replace("Tilt ", "").cut('.')
-    expect rest?.starts_with(" It takes {left} tilt") == true
-    tilt(tab, way)
-  }
-}
-
 test "following the hints serves a homemade tray in par, and so does another way" {
   set_time_limit(240s)
   tab = open_game(tangled)
   expect figure(tab, "par") == "8"
   expect lines(tab).filter(it => not it.starts_with("fizz"))
     == ["Cherry", "Spare", "Spare", "Blueberry", "Spare", "Spare"]
-  follow_hints(tab, 8)
+  follow_hints(tab, 8, may_be_slow: true)
   expect status(tab) == "Served in 8 tilts. That can't be beaten."
   tab.press("r")
   tilt(tab, "up up left right up up left down")
@@ -76,7 +62,7 @@ test "following the hints serves an iced tray in a par of 17" {
   set_time_limit(240s)
   tab = open_game("/?tray=19&ice=1")
   expect figure(tab, "par") == "17"
-  follow_hints(tab, 17)
+  follow_hints(tab, 17, may_be_slow: true)
   expect status(tab) == "Served in 17 tilts. That can't be beaten."
 }
 

@@ -1,5 +1,5 @@
 import test_tabs { css, wait }
-import ./player { figure, layout, open_game, status, tilt, title }
+import ./player { Refusing, figure, layout, open_game, status, tilt, title }
 
 with test_tabs
 
@@ -64,12 +64,6 @@ test "what Copy link says outlasts a turn and an idle key, until something else 
   expect status(tab) == "Link copied."
   tab.press("z")
   expect status(tab) == "Undone."
-}
-
-type Refusing {}
-
-Refusing is Copier {
-  fn write(self, _text: Str) -> Copier.write { :refused }
 }
 
 test "if the browser won't copy, the message shows the address" with Copier = Refusing {} {

@@ -1,6 +1,6 @@
 import random
-import test_tabs { BrowserTab, css }
-import ./player { choose, figure, open_game }
+import test_tabs { BrowserTab }
+import ./player { choose, figure, layout, open_game }
 
 with test_tabs
 
@@ -24,10 +24,6 @@ fn take_step(tab: BrowserTab, step: Step, direction: Direction, is_special: Bool
   }
 }
 
-fn position(tab: BrowserTab) -> (Text, Text?) {
-  (figure(tab, "tilts"), tab.attribute(css(".tray canvas"), "aria-label"))
-}
-
 // A run in Chromium takes seconds, so there are few, and each has every kind of step twice.
 test "while a tray is out, Undo leads back through every position that it has been in" {
   set_time_limit(120s)
@@ -37,16 +33,17 @@ test "while a tray is out, Undo leads back through every position that it has be
   dice.shuffle(edit steps)
   tab = open_game()
   choose_tray(tab, is_special)
-  var positions: List<(Text, Text?)> = [position(tab)]
+  var seen: List<(Text, Text)> = [(figure(tab, "tilts"), layout(tab))]
   for step in steps {
     for next in [Step.tilt, step] {
       take_step(tab, next, Direction.all[dice.below(4)], is_special)
-      if positions.last() != some(position(tab)) { positions.push(position(tab)) }
+      now = (figure(tab, "tilts"), layout(tab))
+      if seen.last() != some(now) { seen.push(now) }
     }
   }
 
-  for earlier in positions.reversed() {
-    expect position(tab) == earlier
+  for earlier in seen.reversed() {
+    expect (figure(tab, "tilts"), layout(tab)) == earlier
     tab.press("z")
   }
 

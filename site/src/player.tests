@@ -1,5 +1,6 @@
 // What the page tests share.
 import test_tabs { BrowserTab, TestColor, becomes_true, css, open_blank_tab, wait }
+import ./link { Copier }
 
 // Every frame is really painted, so the tests ask for few of them. They ask for less motion too,
 // since the tray leans in real time and would move the pixels that they read.
@@ -50,6 +51,35 @@ pub fn tilt(tab: BrowserTab, keys: Str) {
 pub fn choose(tab: BrowserTab, title: Str) {
   tab.click("Menu")
   tab.click(css(".tray-card .title", text: title))
+}
+
+// Asks for a hint, and waits for as long as it's being looked for.
+pub fn slow_hint(tab: BrowserTab) -> Text {
+  tab.press("h")
+  expect becomes_true(10s, () => status(tab) != "Looking for a way…")
+  status(tab)
+}
+
+fn quick_hint(tab: BrowserTab) -> Text {
+  tab.press("h")
+  status(tab)
+}
+
+// Makes each tilt that's hinted, and expects the hints to count down from par.
+pub fn follow_hints(tab: BrowserTab, par: Int, may_be_slow: Bool = false) {
+  for left in reverse 1..=par {
+    hint = if may_be_slow { slow_hint(tab) } else { quick_hint(tab) }
+    (way, rest) = hint.replace("Tilt ", "").cut('.')
+    expect rest?.starts_with(" It takes {left} tilt") == true
+    tilt(tab, way)
+  }
+}
+
+// A clipboard that the browser won't let the page write to.
+pub data Refusing {}
+
+pub Refusing is Copier {
+  fn write(self, _text: Str) -> Copier.write { :refused }
 }
 
 // The color that's painted at a point of a square, whose middle is (0.5, 0.5). The rim is 0.34 of

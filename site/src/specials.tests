@@ -1,15 +1,6 @@
 import test_tabs { BrowserTab, css, open_blank_tab, wait }
 import ./editor/maker { edit_a_copy, kept, verdict }
-import ./player { choose, figure, open_game, status, tilt, title }
-
-fn picture(tab: BrowserTab) -> Text? { tab.attribute(css(".tray canvas"), "aria-label") }
-
-fn follow_hints(tab: BrowserTab) {
-  for _ in 0..(figure(tab, "par").to_int() else panic("no par")) {
-    tab.press("h")
-    tilt(tab, status(tab).words().list()[1].replace(".", ""))
-  }
-}
+import ./player { choose, figure, follow_hints, layout, open_game, status, tilt, title }
 
 test "each day has its own special, and each number its own surprise" {
   today = time.date(Clock.now())
@@ -25,14 +16,14 @@ test "today's special can be served at par, and keeps its tray and its score" wi
   tab.click("Menu")
   tab.click("Today's special")
   expect tab.texts(css(".ticket h2")) == ["Special of {time.date(Clock.now())}"]
-  first_seen = picture(tab)
-  follow_hints(tab)
+  first_seen = layout(tab)
+  follow_hints(tab, figure(tab, "par").to_int() else panic("no par"))
   expect status(tab).ends_with("That can't be beaten.")
   tab.reload()
   tab.click("Menu")
   expect figure(tab, "total") == "0 of 72 stars"
   tab.click("Today's special")
-  expect picture(tab) == first_seen and figure(tab, "best") == figure(tab, "par")
+  expect layout(tab) == first_seen and figure(tab, "best") == figure(tab, "par")
 }
 
 test "after the last tray on the menu come the surprises" with test_tabs {
@@ -42,10 +33,10 @@ test "after the last tray on the menu come the surprises" with test_tabs {
   tilt(tab, "up left down right left right up right")
   tab.click("Next tray")
   expect tab.is_visible("Off the menu")
-  first_seen = picture(tab)
+  first_seen = layout(tab)
   tab.click("Menu")
   tab.click("Surprise me")
-  expect tab.is_visible("Off the menu") and picture(tab) != first_seen
+  expect tab.is_visible("Off the menu") and layout(tab) != first_seen
 }
 
 fn heading(tab: BrowserTab) -> Text { tab.texts(css("hgroup p")).join("") }
@@ -55,9 +46,9 @@ test "a special's address gives the menu's tray, and only today's is headed so" 
   tab = open_game()
   tab.click("Menu")
   tab.click("Today's special")
-  from_menu = picture(tab)
+  from_menu = layout(tab)
   tab.visit("/?special=2027-03-01")
-  expect picture(tab) == from_menu and heading(tab) == "Today's special"
+  expect layout(tab) == from_menu and heading(tab) == "Today's special"
   for date in ["2027-02-14", "2027-03-02"] {
     tab.visit("/?special={date}")
     expect title(tab) == "Special of {date}" and heading(tab) == "Daily special"

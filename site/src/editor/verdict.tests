@@ -1,6 +1,6 @@
 import test_tabs { BrowserTab, becomes_true, css, wait }
 import ../link { Copier }
-import ../player { figure, tilt, title }
+import ../player { Refusing, figure, tilt, title }
 import ./maker { at, copy_link, notice, open_copy_of, open_draft, undo, verdict }
 
 with test_tabs
@@ -71,12 +71,6 @@ test "a par that took a slow check is gone as soon as the draft changes" {
   expect becomes_true(10s, () => verdict(tab) == "Par 8.") and can_share(tab)
   at(tab, "F6", ["Add syrup"])
   expect verdict(tab) == "Checking…" and not can_share(tab)
-}
-
-type Refusing {}
-
-Refusing is Copier {
-  fn write(self, _text: Str) -> Copier.write { :refused }
 }
 
 test "if the browser won't copy, the editor shows the address" with Copier = Refusing {} {
