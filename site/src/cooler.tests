@@ -1,5 +1,6 @@
 import test_tabs { BrowserTab, css, wait }
 import ./player { bottles, choose, figure, open_game, status, tilt, title, total }
+import ./viewport { expect_in_view }
 
 with test_tabs
 
@@ -79,10 +80,7 @@ test "both buttons fit beside the message, and on a phone they need no scrolling
     tab.resize(width, height)
     expect not tab.overflows_horizontally(css("html, .message, .message button"))
     expect tab.bounding_box(css(".message p")).width >= 120.0
-    for target in ["Next tray", "Again on ice", "Undo"] {
-      box = tab.bounding_box(target)
-      expect box.y >= 0.0 and box.y + box.height <= F64(height)
-    }
+    expect_in_view(tab, ["Next tray", "Again on ice", "Undo"], width, height)
   }
 }
 

@@ -1,29 +1,12 @@
 // What has to be in view on a phone.
-import test_tabs { BrowserTab, css, open_blank_tab }
+import test_tabs { css }
 import ./editor/maker { copy_link, notice, square }
 import ./link { Copier }
 import ./player { Refusing, status, tilt }
 import ./rules/grid { Cell }
+import ./viewport { expect_in_view_beside, expect_to_fit_across, open_phone }
 
 with test_tabs
-
-// A touch screen has larger buttons than a window of the same size.
-pub fn open_phone(address: Str, width: Int, height: Int, is_calm: Bool = true) -> BrowserTab {
-  tab = open_blank_tab(browser: if is_calm { "phone" } else { "animated phone" })
-  tab.add_touch_screen()
-  tab.set_frame_rate(5)
-  tab.set_reduced_motion(is_calm)
-  tab.resize(width, height)
-  tab.visit(address)
-  tab
-}
-
-pub fn expect_to_fit_across(tab: BrowserTab, width: Int) {
-  expect not tab.overflows_horizontally(css("html, dialog, .controls"))
-  for box in tab.bounding_boxes(css("button, canvas, h1, dialog")) {
-    expect box.x >= 0.0 and box.x + box.width <= F64(width)
-  }
-}
 
 test "on a narrow touch screen, nothing is cut off at the side" {
   set_time_limit(120s)
@@ -72,17 +55,6 @@ test "with touch, every screen fits every width from 320 pixels, either way up" 
   }
 }
 
-// The tray and each match for `words` are wholly in the window, and none of those lies on the tray.
-pub fn expect_in_view(tab: BrowserTab, tray: Str, words: Str, width: Int, height: Int) {
-  picture = tab.bounding_box(css(tray))
-  said = tab.bounding_boxes(css(words))
-  expect not said.any(box => box.overlaps(picture))
-  for box in said + [picture] {
-    expect box.x >= 0.0 and box.x + box.width <= F64(width)
-    expect box.y >= 0.0 and box.y + box.height <= F64(height)
-  }
-}
-
 test "on a phone held sideways, a hint and the whole tray are in view" {
   set_time_limit(120s)
   (width, height) = each((750, 342), (667, 331), (568, 280))
@@ -90,14 +62,14 @@ test "on a phone held sideways, a hint and the whole tray are in view" {
   tilt(tab, "up left up")
   tab.tap("Hint")
   expect status(tab) == "There's no way to serve it from here. Undo 3 tilts."
-  expect_in_view(tab, ".tray", ".message p", width, height)
+  expect_in_view_beside(tab, ".tray", ".message p", width, height)
 }
 
 test "and so is the editor's reason for refusing an edit" {
   tab = open_phone("/?tray=2", 800, 280)
   for target in ["Menu", "Edit a copy", square("A2"), "Add glass"] { tab.tap(target) }
   expect notice(tab) == "A glass shares its square with nothing."
-  expect_in_view(tab, ".board", "#notice", 800, 280)
+  expect_in_view_beside(tab, ".board", "#notice", 800, 280)
 }
 
 // These lie on both sides of each size at which the layout changes.
@@ -131,7 +103,7 @@ test "in any sideways window, all that the game says is in view" with Copier = R
   expect status(tab).ends_with(ending)
   for (width, height) in sideways {
     tab.resize(width, height)
-    expect_in_view(tab, ".tray", ".message p, .message button, .tilt", width, height)
+    expect_in_view_beside(tab, ".tray", ".message p, .message button, .tilt", width, height)
     tray = tab.bounding_box(css(".tray"))
     expect max(tray.width, tray.height) >= 192.0
   }
@@ -151,7 +123,7 @@ test "and so is all that the editor says" with Copier = Refusing {} {
   expect notice(tab).ends_with(ending)
   for (width, height) in sideways {
     tab.resize(width, height)
-    expect_in_view(tab, ".board", "#notice, #verdict", width, height)
+    expect_in_view_beside(tab, ".board", "#notice, #verdict", width, height)
     expect tab.bounding_box(square("A1")).width >= 28.0
   }
 }

@@ -1,7 +1,9 @@
 // With animations on, the page still stays put on a phone.
 import test_tabs { BoundingBox, BrowserTab, css, wait }
-import ./fit { expect_in_view, expect_to_fit_across, open_phone }
 import ./player { status, watch }
+import ./viewport {
+  expect_in_view, expect_in_view_beside, expect_to_fit_across, fits_across, is_in_view, open_phone,
+}
 
 with test_tabs
 
@@ -54,20 +56,11 @@ fn serve(query: Str, directions: Str, width: Int, height: Int) -> BrowserTab {
   tab
 }
 
-fn is_in_view(tab: BrowserTab, parts: Str, width: Int, height: Int) -> Bool {
-  tab.bounding_boxes(parts).all(box => {
-    box.x >= 0.0
-      and box.x + box.width <= F64(width)
-      and box.y >= 0.0
-      and box.y + box.height <= F64(height)
-  })
-}
-
 test "the narrowest phone stays put when a tray is served, and when Redo serves it again" {
   set_time_limit(120s)
   tab = serve("tray=1", "left up right", 320, 568)
   expect tab.count(css(".stamp .earned")) == 3
-  expect is_in_view(tab, css(".stamp, .stamp .earned"), 320, 568)
+  expect tab.bounding_boxes(css(".stamp, .stamp .earned")).all(box => is_in_view(box, 320, 568))
   place = tab.bounding_box(stamp)
   tab.tap("Undo")
   expect tab.count(stamp) == 0
@@ -80,14 +73,14 @@ test "so do ordinary phones, with both buttons in view" {
   set_time_limit(120s)
   (width, height) = each((360, 740), (375, 667), (390, 844), (412, 915))
   tab = serve("tray=6", "down right", width, height)
-  for button in ["Next tray", "Again on ice"] { expect is_in_view(tab, button, width, height) }
+  expect_in_view(tab, ["Next tray", "Again on ice"], width, height)
 }
 
 test "it stays put when the tallest or the widest tray is served" {
   set_time_limit(120s)
   (code, directions) = each(("3x6-A6u0A2-sA2", "up"), ("6x3-A1u0F3", "right down"))
   tab = serve("own={code}", directions, 320, 568)
-  expect is_in_view(tab, stamp, 320, 568)
+  expect_in_view(tab, [stamp], 320, 568)
 }
 
 test "a phone held sideways stays put, with the stamp, the tray and the message in view" {
@@ -95,20 +88,20 @@ test "a phone held sideways stays put, with the stamp, the tray and the message 
   tab = serve("tray=6", "down right", 568, 280)
   expect status(tab) == "Served in 2 tilts. That can't be beaten."
   expect tab.texts(css(".message button")) == ["Next tray", "Again on ice"]
-  expect_in_view(tab, ".tray", ".message p, .message button", 568, 280)
-  expect is_in_view(tab, stamp, 568, 280)
+  expect_in_view_beside(tab, ".tray", ".message p, .message button", 568, 280)
+  expect_in_view(tab, [stamp], 568, 280)
 }
 
 test "a served page still scrolls down to the last bottle, and can be zoomed" {
   set_time_limit(120s)
   tab = serve("tray=1", "left up right", 320, 568)
   last_bottle = css(".ticket li:last-child")
-  expect not is_in_view(tab, last_bottle, 320, 568)
+  expect not is_in_view(tab.bounding_box(last_bottle), 320, 568)
   message = css(".message")
   tab.finger_down(message, 10.0, 10.0)
   tab.finger_move(message, 10.0, -350.0)
   tab.finger_up()
-  expect is_in_view(tab, last_bottle, 320, 568)
+  expect is_in_view(tab.bounding_box(last_bottle), 320, 568)
   expect index_html.contains(`<meta name="viewport" content="width=device-width, initial-scale=1">`)
 }
 
@@ -135,7 +128,7 @@ fn expect_to_fit_while_moving(tab: BrowserTab, width: Int) {
   while still_looks < 4 {
     expect not tab.overflows_horizontally(page)
     boxes = tab.bounding_boxes(css(".tray canvas, .stamp, button"))
-    expect boxes.all(box => box.x >= 0.0 and box.x + box.width <= F64(width))
+    expect boxes.all(box => fits_across(box, width))
     still_looks = if boxes == last { still_looks + 1 } else { 0 }
     last = boxes
   }

@@ -1,5 +1,6 @@
 import test_tabs { BrowserTab, TestColor, css, wait }
 import ./player { choose, color_at, is_bare, open_game, status, tilt, title }
+import ./viewport { expect_in_view }
 
 with test_tabs
 
@@ -126,10 +127,7 @@ test "the tray and its message fit on a phone, either way up" {
   for (width, height) in [(360, 700), (844, 390)] {
     tab.resize(width, height)
     expect not tab.overflows_horizontally(css("html"))
-    for target in [css(".message"), "Undo"] {
-      box = tab.bounding_box(target)
-      expect box.y + box.height <= F64(height)
-    }
+    expect_in_view(tab, [css(".message"), "Undo"], width, height)
   }
 }
 
@@ -148,10 +146,8 @@ test "on a phone, a tall tray leaves the row with Undo in view, whatever the mes
   for (width, height) in [(360, 700), (375, 667), (390, 844), (412, 915), (768, 1024)] {
     tab.resize(width, height)
     expect not tab.overflows_horizontally(css("html"))
-    for part in [".tray", ".tilt-up", ".tilt-down", ".tilt-left", ".tilt-right", ".tools"] {
-      box = tab.bounding_box(css(part))
-      expect box.x >= 0.0 and box.y >= 0.0 and box.y + box.height <= F64(height)
-    }
+    parts = [".tray", ".tilt-up", ".tilt-down", ".tilt-left", ".tilt-right", ".tools"]
+    for part in parts { expect_in_view(tab, [css(part)], width, height) }
   }
 }
 

@@ -1,16 +1,13 @@
-import test_tabs { css, open_blank_tab }
+import test_tabs { css }
 import ../player { is_bare, status, watch }
+import ../viewport { expect_in_view, open_phone }
 import ./maker { at, copy_link, open_draft, square, verdict }
 
 with test_tabs
 
 test "a tray is made, shared and played by touch on a phone" {
   set_time_limit(120s)
-  tab = open_blank_tab(browser: "phone")
-  tab.add_touch_screen()
-  tab.set_frame_rate(5)
-  tab.resize(360, 700)
-  tab.visit("/")
+  tab = open_phone("/", 360, 700, is_calm: false)
   for target in [
     "Menu", "Make a tray", "Fewer columns", "Fewer rows", square("C4"), "Add bottle", "Fizz 2",
     "Fizz 0", "Coaster for bottle 1", "Move coaster 1", square("C2"), square("D2"), "Add glass",
@@ -34,11 +31,7 @@ test "the editor fits, and the verdict, tray and notice stay in view as the cont
     tab.click("Fizz 4")
     expect not tab.overflows_horizontally(css("html, .editor, .controls, .judge, .bench button"))
     expect tab.bounding_box(square("A1")).width >= 28.0
-    for target in [css("#verdict"), css(".board"), css("#notice"), "Close"] {
-      box = tab.bounding_box(target)
-      expect box.x >= 0.0 and box.x + box.width <= F64(width)
-      expect box.y >= 0.0 and box.y + box.height <= F64(height)
-    }
+    expect_in_view(tab, [css("#verdict"), css(".board"), css("#notice"), "Close"], width, height)
   }
 }
 
