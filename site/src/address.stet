@@ -2,7 +2,7 @@
 import time { Date }
 import url { Param }
 import ./homemade { Homemade }
-import ./ice { Iced, chill }
+import ./ice/chill { Iced, chill }
 import ./menu { Order }
 import ./rules/code
 import ./specials

@@ -1,5 +1,5 @@
 import ./homemade { Homemade }
-import ./ice { chill }
+import ./ice/chill { chill }
 import ./kept
 import ./menu
 import ./rules/check { full_limit }

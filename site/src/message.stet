@@ -1,5 +1,5 @@
 // The line under the tray, which says what happened and offers the next step.
-import ./cooler
+import ./ice/offer
 import ./play
 import ./show
 import ./words
@@ -22,7 +22,7 @@ pub view Message() {
     match play.outcome {
       :served => <div class="choices">
         <button class="primary" autofocus on.click={play.begin_next()}>"Next tray"</button>
-        if cooler.offer is some(iced) {
+        if offer.address is some(iced) {
           <button class="ice" on.click={play.pick(iced)}>"Again on ice"</button>
         }
       </div>

@@ -1,7 +1,7 @@
-// Playing a tray on ice.
+// Opening and playing a tray on ice.
 import test_tabs { css }
-import ./editor/maker { edit_a_copy, kept, verdict }
-import ./player { bottles, choose, figure, open_game, status, tilt, title, total }
+import ../editor/maker { edit_a_copy, kept, verdict }
+import ../player { bottles, choose, figure, open_game, status, tilt, title, total }
 
 with test_tabs
 
@@ -104,4 +104,12 @@ test "an address with bad ice, or for a tray with no iced version, opens the pla
     expect title(tab) == "First Order" and status(tab) == "There's no such tray."
     expect tab.address() == "/?tray=1"
   }
+}
+
+test "the iced address of a tray that's too tangled is bad, with no wait" {
+  set_time_limit(120s)
+  tab = open_game("/?surprise={each(7642, 97_999, 5855, 41)}&ice=1")
+  expect tab.count(css("dialog")) == 0
+  expect title(tab) == "First Order" and status(tab) == "There's no such tray."
+  expect tab.address() == "/?tray=1"
 }

@@ -1,6 +1,7 @@
+// The Again on ice button.
 import test_tabs { BrowserTab, css, wait }
-import ./player { bottles, choose, figure, open_game, status, tilt, title, total }
-import ./viewport { expect_in_view }
+import ../player { bottles, choose, figure, open_game, status, tilt, title, total }
+import ../viewport { expect_in_view }
 
 with test_tabs
 
@@ -91,12 +92,4 @@ test "a tray that's too tangled on ice shows Next tray alone, even with the conn
   tilt(tab, "up down up down right down")
   wait(1s)
   expect choices(tab) == ["Next tray"]
-}
-
-test "the iced address of a tray that's too tangled is bad, with no wait" {
-  set_time_limit(120s)
-  tab = open_game("/?surprise={each(7642, 97_999, 5855, 41)}&ice=1")
-  expect tab.count(css("dialog")) == 0
-  expect title(tab) == "First Order" and status(tab) == "There's no such tray."
-  expect tab.address() == "/?tray=1"
 }

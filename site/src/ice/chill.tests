@@ -1,5 +1,6 @@
-import ./rules/helpers { solve, tray_of }
-import ./specials
+// Which trays have an iced version, and its par.
+import ../rules/helpers { solve, tray_of }
+import ../specials
 
 fn par_on_ice(ordinary: Order) -> Int? {
   :ready(iced) = chill(ordinary) else return none

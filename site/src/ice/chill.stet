@@ -1,10 +1,10 @@
 // A tray as it comes from the cooler, with less fizz, and the puzzle that it makes if it has a par.
-import ./menu { Order }
-import ./rules/bottle { Bottle }
-import ./rules/check { cannot_be_served, check, full_limit, is_too_tangled }
-import ./rules/puzzle { Puzzle }
-import ./rules/sight { is_in_sight }
-import ./rules/tray { Tray }
+import ../menu { Order }
+import ../rules/bottle { Bottle }
+import ../rules/check { cannot_be_served, check, full_limit, is_too_tangled }
+import ../rules/puzzle { Puzzle }
+import ../rules/sight { is_in_sight }
+import ../rules/tray { Tray }
 
 // As a Puzzle, it can be served with its order sealed.
 pub type Iced { pub readonly ordinary: Order, pub readonly puzzle: Puzzle }
