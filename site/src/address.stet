@@ -3,7 +3,8 @@ import time { Date }
 import url { Param }
 import ./homemade { Homemade }
 import ./ice/chill { Iced, chill }
-import ./menu { Order }
+import ./menu
+import ./order { Order }
 import ./rules/code
 import ./specials
 
@@ -49,7 +50,7 @@ pub fn Address.on_ice(self) -> Request {
   }
 
   // Neither tray's score or tilts can ever be saved over the other's.
-  claim if result is :named(named) { named.order().filed_as() != @order().filed_as() }
+  claim if result is :named(named) { named.order().id != @order().id }
 
   if self is :own(_) | :iced(_, _) { return :bad }
   :ready(tray) = chill(@order()) else return :bad

@@ -1,5 +1,5 @@
 // The verdict on a tray that a player has made, and the puzzle that it becomes if it has a par.
-import ./menu { Order }
+import ./order { Order }
 import ./rules/check {
   Limit, cannot_be_served, check, full_limit, has_sealed_way, is_too_tangled, takes_at_least,
 }
@@ -61,14 +61,17 @@ pub fn Homemade.of(layout: Layout) -> Homemade? {
   made
 }
 
+// A homemade tray is known by its exact layout.
+pub fn Homemade.id(self) -> Text { code.of(@layout) }
+
 pub fn Homemade.order(self) -> Order {
   claim result.puzzle == @puzzle
 
   Order {
+    id: @id(),
     title: "Homemade tray",
     heading: "Set by a player",
     tip: "The kitchen has checked this tray. It can be served, and par can't be beaten.",
     puzzle: @puzzle,
-    code: code.of(@layout),
   }
 }

@@ -1,19 +1,9 @@
 // The trays of the game, in the order that they're played. diagram.stet explains the pictures.
 // They're built when the page is compiled, so one whose solution doesn't work stops the build.
+import ./order { Order }
 import ./rules/diagram
 import ./rules/grid { Direction }
 import ./rules/puzzle { Puzzle }
-
-pub data Order {
-  key title: Text,
-  heading: Text = "",
-  tip: Text,
-  puzzle: Puzzle,
-  code: Text? = none,  // Homemade trays share a title, so each goes by its layout's code.
-}
-
-// Scores and tilts are saved under this, so renaming an order forgets its score.
-pub fn Order.filed_as(self) -> Text { @code else @title }
 
 pub data Shift { key name: Text, orders: List<Order> }
 
@@ -31,10 +21,12 @@ fn shift(name: Str, take listed: List<Order>) -> Shift {
   Shift { name, orders: listed }
 }
 
+// The title is its id too, so renaming a tray forgets its score.
 fn order(title: Str, tip: Str, solution: Str, picture: Str) -> Order {
   start = diagram.read(picture) else panic("the picture of {title} can't be read")
   tilts = solution.words().list().map(word => Direction.from_name(word) else panic("not a tilt"))
-  Order { title, tip, puzzle: Puzzle.of(start, tilts) else panic("{title} isn't solved") }
+  puzzle = Puzzle.of(start, tilts) else panic("{title} isn't solved")
+  Order { id: title, title, tip, puzzle }
 }
 
 const breakfast: List<Order> = [

@@ -46,7 +46,8 @@ test "after the first, no tray can be served without sacrificing a spare" {
   }
 }
 
-test "no two trays share a title, and so a score" {
+test "no two trays share a title or a score" {
+  expect Set.of(orders.map(listed => listed.id)).size == 24
   expect Set.of(orders.map(listed => listed.title)).size == 24
 }
 

@@ -3,7 +3,8 @@ import browser
 import icons { Icon }
 import widgets/dialog
 import ./editor/draft
-import ./menu { Order }
+import ./menu
+import ./order { Order }
 import ./paint/picture { paint_picture, span }
 import ./panels
 import ./play
@@ -68,10 +69,10 @@ pub view Picker(on.close) {
       <div class="cards">
         for order in shift.orders {
           <Card
+            id={order.id}
             title={order.title}
             tray={order.puzzle.start}
-            stars={progress.stars(order)}
-            is_current={order.title == play.order.title}
+            par={order.puzzle.par()}
             on.choose={choose(order)}
           />
         }
@@ -95,31 +96,33 @@ view OwnCard(entry: Entry, on.close) {
 
   <div class="own" role="group" aria-label={@title}>
     <Card
+      id={entry.id}
       title={@title}
       tray={entry.layout.tray}
-      stars={progress.stars_under(entry.code, entry.par)}
-      is_current={play.order.code == some(entry.code)}
+      par={entry.par}
       on.choose={
         play.begin_yours(entry.layout)
         on.close()
       }
     />
-    <button class="ghost small" on.click={yours.remove(entry.code)}>"Remove"</button>
+    <button class="ghost small" on.click={yours.remove(entry.id)}>"Remove"</button>
   </div>
 }
 
-view Card(title: Str, tray: Tray, stars: Int, is_current: Bool, on.choose) {
+view Card(id: Str, title: Str, tray: Tray, par: Int, on.choose) {
+  live is_current = id == play.order.id
+
   <button
     class="plain tray-card"
-    aria-current={is_current}
-    autofocus={is_current}
+    aria-current={@is_current}
+    autofocus={@is_current}
     on.click={on.choose()}
   >
     <span class="thumbnail">
       <canvas aria-hidden="true" on.mount={paint_thumbnail(element, tray)}></canvas>
     </span>
     <span class="title">{title}</span>
-    <Stars count={stars}/>
+    <Stars count={progress.stars(id, par)}/>
   </button>
 }
 

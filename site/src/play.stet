@@ -6,7 +6,8 @@ import ./calendar { today }
 import ./game { Game, Outcome }
 import ./homemade { Homemade }
 import ./kept { UndoStep, history_of }
-import ./menu { Order }
+import ./menu
+import ./order { Order }
 import ./playback { Playback }
 import ./progress
 import ./rules/grid { Direction }
@@ -27,7 +28,7 @@ pub var notice: Text = words.how_to_tilt
 // What's said in place of the usual message, for as long as the tray has this outcome.
 pub var last_remark: (Text, Outcome)? = none
 
-// A score is filed under the order's name, so the game has to be that order's.
+// A score is filed under the order's id, so the game has to be that order's.
 tested claim @game.puzzle == @order.puzzle
 
 // However a turn is cut short or undone, the screen is on its way to the game's own tray.
@@ -68,7 +69,7 @@ fn open(request: Request) {
 }
 
 pub fn begin(next: Order) {
-  progress.remember(next)
+  progress.remember(next.id)
   pick(Address.of_listed(next))
 }
 
@@ -124,8 +125,8 @@ pub fn tilt(direction: Direction) {
   before = copy @game
   if @game.tilt(direction) is some(turn) {
     @history.record(:to(before))
-    progress.keep(@order, @game)
-    if @game.outcome() == :served { progress.record(@order, @game.tilts.size) }
+    progress.keep(@order.id, @game)
+    if @game.outcome() == :served { progress.record(@order.id, @game.tilts.size) }
     if @address is :own(made) { yours.add(made) }
     say(words.of_turn(turn))
     show.start(Playback.of(before.tray, turn))
@@ -154,7 +155,7 @@ pub fn start_over() {
 
 fn go(step: UndoStep, notice: Str) {
   @game = step.taken_from(@game)
-  progress.keep(@order, @game)
+  progress.keep(@order.id, @game)
   jump(notice)
 }
 

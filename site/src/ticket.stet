@@ -30,7 +30,8 @@ pub view Ticket() {
       <div><dt>"Tilts"</dt><dd id="tilts">{play.game.tilts.size}</dd></div>
       <div><dt>"Par"</dt><dd id="par">{play.game.puzzle.par()}</dd></div>
       <div>
-        <dt>"Best"</dt><dd id="best">{progress.best(play.order).map(best => "{best}") else "–"}</dd>
+        <dt>"Best"</dt>
+        <dd id="best">{progress.best(play.order.id).map(best => "{best}") else "–"}</dd>
       </div>
     </dl>
     <div class="tools">

@@ -5,12 +5,12 @@ import ./homemade { Homemade }
 import ./rules/code
 import ./rules/layout { Layout }
 
-// Each tray's par by its code, oldest first. The par is only there to work out the stars on the
-// menu, which would be slow if it had to check every tray.
+// Each tray's par by its id, which is its code, oldest first. The par is only there to work out the
+// stars on the menu, which would be slow if it had to check every tray.
 data Listed { pars: Map<Text, u32> = Map() }
 Listed is Json
 
-pub data Entry { key code: Text, layout: Layout, par: Int }
+pub data Entry { key id: Text, layout: Layout, par: Int }
 
 live saved = storage.slot("do-not-shake.yours", Listed {})
 
@@ -18,8 +18,8 @@ pub live entries = newest_first(@saved.value)
 
 fn newest_first(listed: Listed) -> List<Entry> {
   var found = List<Entry>()
-  for text, par in listed.pars {
-    if code.read(text) is some(layout) { found.push(Entry { code: text, layout, par }) }
+  for id, par in listed.pars {
+    if code.read(id) is some(layout) { found.push(Entry { id, layout, par }) }
   }
 
   found.reversed()
@@ -31,10 +31,10 @@ pub fn lists(layout: Layout) -> Bool {
 }
 
 pub fn add(made: Homemade) {
-  (text, par) = (code.of(made.layout), u32(made.puzzle.par()))
-  if @saved.value.pars.get(text) != some(par) { @saved.change(it => it.pars[text] = par) }
+  (id, par) = (made.id(), u32(made.puzzle.par()))
+  if @saved.value.pars.get(id) != some(par) { @saved.change(it => it.pars[id] = par) }
 }
 
-pub fn remove(text: Str) {
-  @saved.change(it => it.pars.retain((other, _) => other != text))
+pub fn remove(id: Str) {
+  @saved.change(it => it.pars.retain((other, _) => other != id))
 }

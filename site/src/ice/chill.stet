@@ -1,5 +1,5 @@
 // A tray as it comes from the cooler, with less fizz, and the puzzle that it makes if it has a par.
-import ../menu { Order }
+import ../order { Order }
 import ../rules/bottle { Bottle }
 import ../rules/check { cannot_be_served, check, full_limit, is_too_tangled }
 import ../rules/puzzle { Puzzle }
@@ -59,9 +59,10 @@ pub fn Iced.order(self) -> Order {
   claim result.puzzle == @puzzle
 
   // Its score and its tilts are never filed with the ordinary tray's.
-  claim result.filed_as() != @ordinary.title
+  claim result.id != @ordinary.id
 
   Order {
+    id: "{@ordinary.id}, on ice",
     title: "{@ordinary.title}, on ice",
     heading: @ordinary.heading,
     tip: "Straight from the cooler: every bottle that had fizz has one less.",

@@ -1,4 +1,5 @@
 // Which trays have an iced version, and its par.
+import ../menu
 import ../rules/helpers { solve, tray_of }
 import ../specials
 
@@ -42,12 +43,12 @@ test "a tray that's too tangled for the check's limit has no iced version, even 
   }
 }
 
-test "no iced tray is filed under the name of another tray" {
+test "no iced tray has the id of another tray" {
   set_time_limit(120s)
-  var names = Set.of(menu.orders.map(it => it.filed_as()))
+  var ids = Set.of(menu.orders.map(it => it.id))
   for listed in menu.orders {
-    if chill(listed) is :ready(iced) { expect names.add(iced.order().filed_as()) }
+    if chill(listed) is :ready(iced) { expect ids.add(iced.order().id) }
   }
 
-  expect names.size == 24 + 17
+  expect ids.size == 24 + 17
 }
