@@ -42,19 +42,19 @@ pub fn Address.ordinary(self) -> Address {
   if self is :iced(ordinary, _) { ordinary } else { self }
 }
 
-// What comes of asking for this tray on ice.
-pub fn Address.on_ice(self) -> Request {
-  claim (result == :bad) == (self is :own(_) | :iced(_, _) or chill(@order()) is not :ready(_))
-  claim if result is :named(named) {
-    named is :iced(ordinary, tray) and ordinary == self and tray.ordinary == @order()
+// The same tray on ice, or none if it has no iced version.
+pub fn Address.on_ice(self) -> Address? {
+  claim (result is none) == (self is :own(_) | :iced(_, _) or chill(@order()) is not :ready(_))
+  claim if result is some(iced) {
+    iced is :iced(ordinary, tray) and ordinary == self and tray.ordinary == @order()
   }
 
   // Neither tray's score or tilts can ever be saved over the other's.
-  claim if result is :named(named) { named.order().id != @order().id }
+  claim if result is some(iced) { iced.order().id != @order().id }
 
-  if self is :own(_) | :iced(_, _) { return :bad }
-  :ready(tray) = chill(@order()) else return :bad
-  :named(:iced(self, tray))
+  if self is :own(_) | :iced(_, _) { return none }
+  :ready(tray) = chill(@order()) else return none
+  :iced(self, tray)
 }
 
 pub fn Address.href(self) -> Href {
@@ -82,7 +82,7 @@ pub fn request_in(link: Str, today: Date) -> Request {
   address = address_in(only, today) else return :bad
   match ice {
     [] => :named(address)
-    [once] if once.value == "1" => address.on_ice()
+    [once] if once.value == "1" => if address.on_ice() is some(iced) { :named(iced) } else { :bad }
     else => :bad
   }
 }

@@ -101,9 +101,9 @@ test "an iced tray's address leads back to it, and it can't be iced again" {
   for number in 1..=24 { addresses.push(:tray(number)) }
   var count = 0
   for address in addresses {
-    :named(iced) = address.on_ice() else continue
+    iced = address.on_ice() else continue
     expect "{iced.href()}" == "{address.href()}&ice=1" and iced.ordinary() == address
-    expect request_in("/{iced.href()}", today) == :named(iced) and iced.on_ice() == :bad
+    expect request_in("/{iced.href()}", today) == :named(iced) and iced.on_ice() is none
     count += 1
   }
 
