@@ -3,6 +3,7 @@ import ./advice { Advice, advise }
 import ./aim
 import ./play
 import ./rules/check { check, glance }
+import ./voice
 
 // Says what to do next, and previews the tilt if there's one to make.
 pub action give() {
@@ -19,7 +20,7 @@ pub action give() {
   if is_quick { return tell(advise(game)) }
 
   // A homemade or iced tray may be tangled enough to take seconds, and the player needn't wait.
-  play.say("Looking for a way…")
+  voice.say("Looking for a way…")
   advice = await worker.run(() => advise(game)) else advise(game)
   if play.game == game { tell(advice) }
 }
@@ -35,11 +36,11 @@ fn tell(advice: Advice?) {
   next = advice else return
   match next {
     :tilt(direction, remaining) => {
-      play.say("Tilt {direction.name}. It takes {count(remaining)} from here.")
+      voice.say("Tilt {direction.name}. It takes {count(remaining)} from here.")
       aim.point_at(direction)
     }
-    :go_back(tilts) => play.say("There's no way to serve it from here. Undo {count(tilts)}.")
-    :out_of_sight(tilts) => play.say("I can't see a way from here. Undo {count(tilts)}.")
+    :go_back(tilts) => voice.say("There's no way to serve it from here. Undo {count(tilts)}.")
+    :out_of_sight(tilts) => voice.say("I can't see a way from here. Undo {count(tilts)}.")
   }
 }
 

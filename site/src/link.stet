@@ -1,6 +1,7 @@
 import browser
 import ./address { Address }
 import ./play
+import ./voice
 
 // The clipboard is behind a port, so that a test can have it refuse.
 pub port Copier {
@@ -19,7 +20,7 @@ pub BrowserCopier is Copier {
 pub action share() {
   restart if running
 
-  play.remark(await copy_address(play.address))
+  voice.say_at_once(await copy_address(play.address))
 }
 
 // Copies a tray's whole address, and nothing else that's in the address bar. Returns what to say.

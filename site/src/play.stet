@@ -3,7 +3,7 @@ import router
 import extra/undo
 import ./address { Address, Request, request_in, surprise_count }
 import ./calendar { today }
-import ./game { Game, Outcome }
+import ./game { Game }
 import ./homemade { Homemade }
 import ./kept { UndoStep, history_of }
 import ./menu
@@ -14,6 +14,7 @@ import ./rules/grid { Direction }
 import ./rules/layout { Layout }
 import ./show
 import ./sound
+import ./voice
 import ./words
 import ./yours
 
@@ -23,10 +24,6 @@ pub var address = Address.tray(1)
 pub var order = menu.orders[0]
 pub var game = Game(menu.orders[0].puzzle)
 pub var history = undo.History<UndoStep>.new()
-pub var notice: Text = words.how_to_tilt
-
-// What's said in place of the usual message, for as long as the tray has this outcome.
-pub var last_remark: (Text, Outcome)? = none
 
 // A score is filed under the order's id, so the game has to be that order's.
 tested claim @game.puzzle == @order.puzzle
@@ -65,7 +62,7 @@ fn open(request: Request) {
 
   // The plain address may mean another tray by the time that Back returns to it.
   router.replace(@address.href())
-  if request == :bad { remark(no_such_tray) }
+  if request == :bad { voice.say_at_once(no_such_tray) }
 }
 
 pub fn begin(next: Order) {
@@ -116,7 +113,7 @@ pub fn begin_homemade(made: Homemade) {
 
 // What the menu lists was read from storage, so it's checked again.
 pub fn begin_yours(layout: Layout) {
-  if Homemade.of(layout) is some(made) { begin_homemade(made) } else { remark(no_such_tray) }
+  if Homemade.of(layout) is some(made) { begin_homemade(made) } else { voice.say_at_once(no_such_tray) }
 }
 
 pub fn tilt(direction: Direction) {
@@ -128,10 +125,10 @@ pub fn tilt(direction: Direction) {
     progress.keep(@order.id, @game)
     if @game.outcome() == :served { progress.record(@order.id, @game.tilts.size) }
     if @address is :own(made) { yours.add(made) }
-    say(words.of_turn(turn))
+    voice.say(words.of_turn(turn))
     show.start(Playback.of(before.tray, turn))
   } else {
-    say("Nothing can slide {direction.name}, so that tilt wasn't counted.")
+    voice.say("Nothing can slide {direction.name}, so that tilt wasn't counted.")
     show.start(Playback { before: before.tray, direction, level_at: 0.2 })
   }
 }
@@ -159,16 +156,8 @@ fn go(step: UndoStep, notice: Str) {
   jump(notice)
 }
 
-pub fn say(notice: Str) {
-  @notice = notice
-  @last_remark = none
-}
-
-// Unlike a notice, this shows at once, even during a turn or on a tray that's served or lost.
-pub fn remark(text: Str) { @last_remark = (text, @outcome) }
-
 // Shows the game as it now stands, with nothing to play out.
 fn jump(notice: Str) {
-  say(notice)
+  voice.say(notice)
   show.hold(@game.tray)
 }
