@@ -2,9 +2,9 @@
 import browser
 import icons { Icon }
 import widgets/dialog
+import ./choose
 import ./editor/draft
 import ./menu
-import ./order { Order }
 import ./paint/picture { paint_picture, span }
 import ./panels
 import ./play
@@ -15,11 +15,6 @@ import ./stars { Stars }
 import ./yours { Entry }
 
 pub view Picker(on.close) {
-  fn choose(order: Order) {
-    play.begin(order)
-    on.close()
-  }
-
   action edit_a_copy() {
     skip if running
 
@@ -39,7 +34,7 @@ pub view Picker(on.close) {
       <div class="specials">
         <button
           on.click={
-            play.begin_special()
+            choose.todays_special()
             on.close()
           }
         >
@@ -47,7 +42,7 @@ pub view Picker(on.close) {
         </button>
         <button
           on.click={
-            play.begin_surprise()
+            choose.any_surprise()
             on.close()
           }
         >
@@ -73,7 +68,10 @@ pub view Picker(on.close) {
             title={order.title}
             tray={order.puzzle.start}
             par={order.puzzle.par()}
-            on.choose={choose(order)}
+            on.choose={
+              choose.from_menu(order)
+              on.close()
+            }
           />
         }
       </div>
@@ -101,7 +99,7 @@ view OwnCard(entry: Entry, on.close) {
       tray={entry.layout.tray}
       par={entry.par}
       on.choose={
-        play.begin_yours(entry.layout)
+        choose.from_yours(entry.layout)
         on.close()
       }
     />

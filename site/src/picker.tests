@@ -1,5 +1,5 @@
 import test_tabs { BrowserTab, css }
-import ./player { choose, figure, open_game, status, tilt }
+import ./player { figure, open_game, status, tilt }
 
 with test_tabs
 
@@ -27,7 +27,7 @@ test "the menu adds up the stars, and a reload comes back to the chosen tray" {
   set_time_limit(120s)
   tab = open_game()
   tilt(tab, "right left up right")
-  choose(tab, "After You")
+  player.choose(tab, "After You")
   tilt(tab, "down right")
   tab.reload()
   expect tab.texts(css(".ticket h2")) == ["After You"]
@@ -61,9 +61,9 @@ test "a win is saved even if another tray is chosen before it has played out" {
   set_time_limit(120s)
   tab = open_game()
   for key in ["left", "up", "right"] { tab.press(key) }
-  choose(tab, "Bank Shot")
+  player.choose(tab, "Bank Shot")
   expect figure(tab, "tilts") == "0" and not tab.is_visible("Next tray")
-  choose(tab, "First Order")
+  player.choose(tab, "First Order")
   expect figure(tab, "best") == "3"
 }
 
@@ -71,7 +71,7 @@ test "two tabs keep each other's scores" {
   set_time_limit(120s)
   first = open_game()
   second = open_game()
-  choose(second, "Sticky Business")
+  player.choose(second, "Sticky Business")
   tilt(second, "right left")
   tilt(first, "left up right")
   second.press("m")

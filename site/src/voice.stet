@@ -19,7 +19,11 @@ pub live text = match play.outcome {
 }
 
 // This shows once any turn has played out, unless the tray is then served or lost.
-pub fn say(text: Str) { @last = Line { text, outcome: :playing, waits_for_turn: true } }
+pub fn say(text: Str) {
+  @last = Line { text, outcome: :playing, waits_for_turn: true }
+}
 
 // This shows even during a turn, or on a tray that's served or lost.
-pub fn say_at_once(text: Str) { @last = Line { text, outcome: play.outcome, waits_for_turn: false } }
+pub fn say_at_once(text: Str) {
+  @last = Line { text, outcome: play.outcome, waits_for_turn: false }
+}

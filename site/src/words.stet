@@ -10,6 +10,7 @@ import ./rules/tray { Tray }
 import ./rules/turn { Turn }
 
 pub const how_to_tilt = "Drag the tray and let go to tilt it, or use the arrows."
+pub const no_such_tray = "There's no such tray."
 
 pub fn of_turn(turn: Turn) -> Text {
   erupted = turn.eruptions.map(eruption => "{eruption.shot.bottle + 1}")

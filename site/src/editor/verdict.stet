@@ -1,9 +1,9 @@
 // The verdict on the draft as it now stands, and the buttons that need it to have a par.
 import icons { Icon }
 import worker
+import ../choose
 import ../homemade { Homemade, Verdict, judge }
 import ../link
-import ../play
 import ../rules/check { glance }
 import ../rules/layout { Layout }
 import ../words
@@ -43,7 +43,7 @@ pub view Judge(on.play) {
   }
 
   fn play_it(made: Homemade) {
-    play.begin_homemade(made)
+    choose.homemade_tray(made)
     on.play()
   }
 
