@@ -4,6 +4,7 @@ import ./aim
 import ./play
 import ./rules/check { check, glance }
 import ./voice
+import ./words
 
 // Says what to do next, and previews the tilt if there's one to make.
 pub action give() {
@@ -20,7 +21,7 @@ pub action give() {
   if is_quick { return tell(advise(game)) }
 
   // A homemade or iced tray may be tangled enough to take seconds, and the player needn't wait.
-  voice.say("Looking for a way…")
+  voice.say(words.looking)
   advice = await worker.run(() => advise(game)) else advise(game)
   if play.game == game { tell(advice) }
 }
@@ -34,14 +35,6 @@ task drop_hint {
 
 fn tell(advice: Advice?) {
   next = advice else return
-  match next {
-    :tilt(direction, remaining) => {
-      voice.say("Tilt {direction.name}. It takes {count(remaining)} from here.")
-      aim.point_at(direction)
-    }
-    :go_back(tilts) => voice.say("There's no way to serve it from here. Undo {count(tilts)}.")
-    :out_of_sight(tilts) => voice.say("I can't see a way from here. Undo {count(tilts)}.")
-  }
+  voice.say(words.of_advice(next))
+  if next is :tilt(direction, _) { aim.point_at(direction) }
 }
-
-fn count(tilts: Int) -> Text { tilts.with_noun("tilt", "tilts") }

@@ -1,7 +1,7 @@
 import test_tabs { becomes_true, css }
 import ./editor/maker
+import ./editor/words
 import ./player { figure, layout, lines, open_game, status, tilt, title }
-import ./words
 
 const first_order = "/?own=4x4-C4u0C2-gA1-gD2"
 

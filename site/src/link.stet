@@ -2,6 +2,7 @@ import browser
 import ./address { Address }
 import ./play
 import ./voice
+import ./words
 
 // The clipboard is behind a port, so that a test can have it refuse.
 pub port Copier {
@@ -26,5 +27,5 @@ pub action share() {
 // Copies a tray's whole address, and nothing else that's in the address bar. Returns what to say.
 pub fn copy_address(address: Address) -> Text {
   link = "{window.location.origin}{window.location.pathname}{address.href()}"
-  if await Copier.write(link) is :copied { "Link copied." } else { link }
+  if await Copier.write(link) is :copied { words.link_copied } else { link }
 }

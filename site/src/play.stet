@@ -38,7 +38,7 @@ pub fn set_out(next: Address) {
   @order = next.order()
   @game = progress.kept_game(@order)
   @history = history_of(@game)
-  voice.say(if @game.tilts.is_empty() { words.how_to_tilt } else { "Back where you left off." })
+  voice.say(if @game.tilts.is_empty() { words.how_to_tilt } else { words.welcome_back })
   show.hold(@game.tray)
 }
 
@@ -54,26 +54,26 @@ pub fn tilt(direction: Direction) {
     voice.say(words.of_turn(turn))
     show.start(Playback.of(before.tray, turn))
   } else {
-    voice.say("Nothing can slide {direction.name}, so that tilt wasn't counted.")
+    voice.say(words.of_idle_tilt(direction))
     show.start(Playback { before: before.tray, direction, level_at: 0.2 })
   }
 }
 
 pub fn step_back() {
   var step = UndoStep.to(@game)
-  if @history.undo(edit step) { replace_game(step.taken_from(@game), "Undone.") }
+  if @history.undo(edit step) { replace_game(step.taken_from(@game), words.undone) }
 }
 
 pub fn step_forward() {
   var step = UndoStep.to(@game)
-  if @history.redo(edit step) { replace_game(step.taken_from(@game), "Redone.") }
+  if @history.redo(edit step) { replace_game(step.taken_from(@game), words.redone) }
 }
 
 // Starting over is a step like any other, so it can be undone.
 pub fn start_over() {
   if @game.tilts.is_empty() { return }
   @history.record(:to(@game))
-  replace_game(Game(@order.puzzle), "Here's a fresh tray.")
+  replace_game(Game(@order.puzzle), words.restarted)
 }
 
 // Puts another game on this tray in place of the present one, with no turn to play out.

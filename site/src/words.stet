@@ -1,16 +1,20 @@
-// The sentences that tell the player what has happened.
+// The sentences that the game says. The editor has its own, in editor/words.stet.
+import ./advice { Advice }
 import ./flavor { flavor_of }
 import ./game { Game }
-import ./homemade { Verdict }
 import ./rules/bottle { Bottle, full }
-import ./rules/change { Thing, things_at }
-import ./rules/grid { Cell }
-import ./rules/layout { Layout }
+import ./rules/grid { Direction }
 import ./rules/tray { Tray }
 import ./rules/turn { Turn }
 
 pub const how_to_tilt = "Drag the tray and let go to tilt it, or use the arrows."
 pub const no_such_tray = "There's no such tray."
+pub const welcome_back = "Back where you left off."
+pub const undone = "Undone."
+pub const redone = "Redone."
+pub const restarted = "Here's a fresh tray."
+pub const looking = "Looking for a way…"
+pub const link_copied = "Link copied."
 
 pub fn of_turn(turn: Turn) -> Text {
   erupted = turn.eruptions.map(eruption => "{eruption.shot.bottle + 1}")
@@ -23,10 +27,24 @@ pub fn of_turn(turn: Turn) -> Text {
   "Tilted {turn.direction.name}, with {crashes.with_noun("collision", "collisions")}."
 }
 
+pub fn of_idle_tilt(direction: Direction) -> Text {
+  "Nothing can slide {direction.name}, so that tilt wasn't counted."
+}
+
+pub fn of_advice(advice: Advice) -> Text {
+  match advice {
+    :tilt(direction, left) => "Tilt {direction.name}. It takes {of_tilts(left)} from here."
+    :go_back(tilts) => "There's no way to serve it from here. Undo {of_tilts(tilts)}."
+    :out_of_sight(tilts) => "I can't see a way from here. Undo {of_tilts(tilts)}."
+  }
+}
+
+fn of_tilts(count: Int) -> Text { count.with_noun("tilt", "tilts") }
+
 pub fn of_win(game: Game) -> Text {
   over = game.tilts.size - game.puzzle.par()
   verdict = if over <= 0 { "That can't be beaten." } else { "That's {over} over par." }
-  "Served in {game.tilts.size.with_noun("tilt", "tilts")}. {verdict}"
+  "Served in {of_tilts(game.tilts.size)}. {verdict}"
 }
 
 pub fn of_loss(game: Game) -> Text {
@@ -59,37 +77,4 @@ pub fn of_tray(tray: Tray) -> Text {
   }
 
   parts.join(". ") + "."
-}
-
-pub fn of_thing(thing: Thing) -> Text {
-  match thing {
-    :bottle(i) => "bottle {i + 1}"
-    :coaster(i) => "coaster {i + 1}"
-    :glass(_) => "glass"
-    :syrup(_) => "syrup"
-  }
-}
-
-pub fn of_square(layout: Layout, cell: Cell) -> Text {
-  var parts: List<Text> = [cell.name()]
-  for thing in things_at(layout, cell) {
-    parts.push(of_thing(thing))
-    if thing is :bottle(i) {
-      bottle = layout.tray.bottles[i]
-      parts.push("cap {bottle.cap.name}, fizz {bottle.fizz}")
-    }
-  }
-
-  parts.join(", ")
-}
-
-pub fn of_verdict(verdict: Verdict) -> Text {
-  match verdict {
-    :no_order => "Give a bottle a coaster."
-    :served => "It's served already."
-    :par(made, true) => "Par {made.puzzle.par()}."
-    :par(made, false) => "Par {made.puzzle.par()}. It needs no eruption."
-    :no_way => "It can't be served."
-    :too_tangled => "It's too tangled to check."
-  }
 }

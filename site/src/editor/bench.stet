@@ -3,9 +3,9 @@ import icons { Icon }
 import ../rules/bottle { Fizz, full }
 import ../rules/change { Thing }
 import ../rules/grid { Direction }
-import ../words
 import ./draft
 import ./hand
+import ./words
 
 pub view Bench() {
   live floor = draft.layout.tray.floor

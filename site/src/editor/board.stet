@@ -6,9 +6,10 @@ import ../playback { Playback }
 import ../rules/change { things_at }
 import ../rules/grid { Cell }
 import ../rules/tray { Tray }
-import ../words
+import ../words as game_words
 import ./draft
 import ./hand
+import ./words
 
 pub view Board() {
   var canvas: HTMLCanvasElement? = none
@@ -24,7 +25,7 @@ pub view Board() {
   }
 
   <div class="board" style.--aspect={span(@floor.columns) / span(@floor.rows)}>
-    <canvas role="img" aria-label={words.of_tray(@tray)} on.mount={@canvas = element}></canvas>
+    <canvas role="img" aria-label={game_words.of_tray(@tray)} on.mount={@canvas = element}></canvas>
     <div
       class="squares"
       role="group"

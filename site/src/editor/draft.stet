@@ -6,6 +6,7 @@ import ../rules/code
 import ../rules/layout { Layout, Plan }
 import ../rules/tray { Tray }
 import ../yours
+import ./words
 
 const bare = code.read("5x5") else panic("a bare tray keeps every limit")
 
@@ -46,12 +47,12 @@ fn replace_with(next: Layout) {
 
 pub fn step_back() {
   var other = copy @layout
-  if @history.undo(edit other) { keep(other, "Undone.") }
+  if @history.undo(edit other) { keep(other, words.undone) }
 }
 
 pub fn step_forward() {
   var other = copy @layout
-  if @history.redo(edit other) { keep(other, "Redone.") }
+  if @history.redo(edit other) { keep(other, words.redone) }
 }
 
 fn keep(next: Layout, notice: Str) {

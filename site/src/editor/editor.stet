@@ -1,19 +1,13 @@
 // The editor. It's a dialog, so the game stays as it was behind it.
 import icons { Icon }
 import widgets/dialog
-import ../words
 import ./bench { Bench }
 import ./board { Board }
 import ./draft
 import ./hand
 import ./keys { KeyGuide }
 import ./verdict { Judge }
-
-live prompt = if hand.held is some(thing) {
-  "Choose a square for {words.of_thing(thing)}."
-} else {
-  "Choose a square, or drag what's on one."
-}
+import ./words
 
 pub view Editor(on.close) {
   <dialog.Dialog
@@ -49,7 +43,7 @@ pub view Editor(on.close) {
       <div class="easel">
         <div class="room"><Board/></div>
         <p id="notice" role="status" class.news={draft.notice != ""}>
-          {if draft.notice == "" { @prompt } else { draft.notice }}
+          {if draft.notice == "" { words.of_prompt(hand.held) } else { draft.notice }}
         </p>
       </div>
       <div class="controls"><Bench/><KeyGuide/></div>

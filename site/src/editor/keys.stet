@@ -7,6 +7,7 @@ import ../rules/grid { Direction }
 import ../show
 import ./draft
 import ./hand
+import ./words
 
 type Action =
   | go(Direction)
@@ -63,15 +64,15 @@ pub fn press(event: KeyEvent) {
     (:add_bottle, _) => draft.make(:add_bottle(hand.cell))
     (:add_glass, _) => draft.make(:add_glass(hand.cell))
     (:add_syrup, _) => draft.make(:add_syrup(hand.cell))
-    (:coaster(i), _) if i >= bottles.size => draft.say("There's no bottle {i + 1}.")
+    (:coaster(i), _) if i >= bottles.size => draft.say(words.of_no_such_bottle(i))
     (:coaster(i), _) => draft.make(:put(:coaster(i), hand.cell))
     (:turn, some(:bottle(i))) => draft.make(:turn(i, Direction.all[(Int(bottles[i].cap) + 1) % 4]))
     (:fizz, some(:bottle(i))) => draft.make(:fill(i, Fizz((bottles[i].fizz + 1) % full)))
-    (:turn | :fizz, _) => draft.say("There's no bottle at {hand.cell.name()}.")
+    (:turn | :fizz, _) => draft.say(words.of_no_bottle_at(hand.cell))
     (:move, _) if hand.held is not none => hand.press(hand.cell)
     (:move, some(thing)) => hand.lift(thing)
     (:remove, some(thing)) => draft.make(:remove(thing))
-    (:move | :remove, none) => draft.say("There's nothing at {hand.cell.name()}.")
+    (:move | :remove, none) => draft.say(words.of_nothing_at(hand.cell))
     (:undo, _) => draft.step_back()
     (:redo, _) => draft.step_forward()
     (:escape, _) => if hand.held is none { panels.close() } else { hand.let_go() }

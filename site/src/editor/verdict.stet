@@ -6,8 +6,8 @@ import ../homemade { Homemade, Verdict, judge }
 import ../link
 import ../rules/check { glance }
 import ../rules/layout { Layout }
-import ../words
 import ./draft
+import ./words
 
 pub view Judge(on.play) {
   // The last slow check to finish, which may be about an earlier draft.
@@ -49,7 +49,7 @@ pub view Judge(on.play) {
 
   <div class="judge">
     <p id="verdict" role="status" class.good={@made is not none}>
-      {@verdict.map(words.of_verdict) else "Checking…"}
+      {@verdict.map(words.of_verdict) else words.checking}
     </p>
     <button
       class="primary"
