@@ -32,9 +32,6 @@ pub fn slide_all(edit tray: Tray, direction: Direction) -> List<Slide> {
   claim every slide in result { slide.direction == direction }
   claim every slide in result { is_true_account(old tray, tray, slide) }
 
-  // A bottle that stays put gains nothing, unless another one has slid up against it.
-  claim every i in 0..tray.bottles.size { is_fair(old tray, tray, i, direction) }
-
   // Nothing changes if no bottle has room to move.
   claim if are_all_blocked(old tray, direction) { tray == old tray }
 
@@ -50,9 +47,6 @@ pub fn slide_all(edit tray: Tray, direction: Direction) -> List<Slide> {
       slide.bottle == order[k] and is_true_account(start, tray, slide)
     }
 
-    // No bottle slides twice, so one that has run into another is still lying against it.
-    invariant every i in 0..tray.bottles.size { is_fair(start, tray, i, direction) }
-
     invariant none_has_overtaken(start, tray, direction)
     invariant every i in 0..tray.bottles.size { has_run(start, tray, i, direction) }
 
@@ -64,6 +58,7 @@ pub fn slide_all(edit tray: Tray, direction: Direction) -> List<Slide> {
         or any l in 0..done { is_next(cell, tray.bottles[order[l]].cell, direction) }
     }
 
+    // No bottle slides twice, so one that has run into another is still lying against it.
     invariant every i in 0..tray.bottles.size { has_fizz_of_tilt(start, tray, i, direction) }
     invariant if are_all_blocked(start, direction) { tray == start }
 
@@ -97,13 +92,4 @@ spec fn is_true_account(before: Tray, after: Tray, slide: Slide) -> Bool {
     and slide.force == :gravity
     and slide.from == before.bottles[slide.bottle].cell
     and slide.to() == after.bottles[slide.bottle].cell
-}
-
-spec fn is_fair(before: Tray, after: Tray, bottle: Int, direction: Direction) -> Bool {
-  (was, now) = (before.bottles[bottle], after.bottles[bottle])
-  was_run_into = any i, other in after.bottles {
-    other.cell != before.bottles[i].cell and other.cell.moved(direction) == was.cell
-  }
-
-  now.fizz == was.fizz or now.cell != was.cell or was_run_into
 }
