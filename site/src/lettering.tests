@@ -9,7 +9,8 @@ import ./player { choose, figure, open_game }
 import ./preview { Preview }
 import ./rules/bottle { Bottle }
 import ./rules/grid { Cell, Direction }
-import ./rules/search { Route, Search }
+import ./rules/route { Route }
+import ./rules/survey { Survey }
 
 with test_tabs
 
@@ -100,8 +101,8 @@ fn expect_legible(canvas: Canvas, preview: Preview, digits: [Glyph]) {
 fn crowds() -> List<(Text, Route, Direction)> {
   var found = List<(Text, Route, Direction)>()
   for order in menu.orders {
-    var search = Search(order.puzzle.start), has_pair = false, has_third = false
-    while search.next() is some(route) and route.tilts.size <= 2 {
+    var survey = Survey(order.puzzle.start), has_pair = false, has_third = false
+    while survey.next() is some(route) and route.tilts.size <= 2 {
       if route.tray.is_served() { break }
       for direction in Direction.all {
         preview = Preview.of(route.tray, direction)

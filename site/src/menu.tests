@@ -1,6 +1,6 @@
 import ./rules/check { check }
 import ./rules/helpers { fewest_tilts, solve }
-import ./rules/search { Search }
+import ./rules/survey { Survey }
 import ./rules/turn { replay }
 
 test "every tray's solution leaves each ordered bottle sealed on its coaster" {
@@ -35,8 +35,8 @@ test "trying every series of tilts doesn't beat par either" {
 test "after the first, no tray can be served without sacrificing a spare" {
   set_time_limit(120s)
   for listed in orders[1..] {
-    var search = Search(listed.puzzle.start), reached = 0
-    while search.next() is some(route) {
+    var survey = Survey(listed.puzzle.start), reached = 0
+    while survey.next() is some(route) {
       reached += 1
       expect not route.tray.is_served() or route.tray.bottles.any(bottle => not bottle.is_sealed)
     }

@@ -20,7 +20,7 @@ test "the first tray has no fizz to lose, and six more can't be served without t
   ]
 }
 
-test "par on ice is what the inventor's search finds, for the menu's trays" {
+test "par on ice is what the inventor's survey finds, for the menu's trays" {
   set_time_limit(120s)
   for listed in menu.orders[1..] {
     expect par_on_ice(listed) == solve(chilled(listed.puzzle.start))?.size

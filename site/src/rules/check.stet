@@ -1,6 +1,6 @@
 // Finds the fewest tilts that serve any tray, or that none will, with a limit on the work.
 import ./grid { Cell, Direction }
-import ./search { Route, is_true_route }
+import ./route { Route, is_true_route }
 import ./tray { Tray }
 import ./turn { is_solution, replay, tray_after_tilts }
 
@@ -132,7 +132,7 @@ spec fn is_sealed_solution(start: Tray, tilts: [Direction]) -> Bool {
 fn is_all_sealed(tray: Tray) -> Bool { tray.bottles.all(bottle => bottle.is_sealed) }
 
 // `seen` has each position within `depth` tilts, and `routes` leads to those that take all of them.
-// It compares whole trays, so unlike a Search it can be proved to miss none.
+// It compares whole trays, so unlike a Survey it can be proved to miss none.
 type Frontier { start: ProofOnly<Tray>, depth: Int, seen: Set<Tray>, routes: List<Route> }
   claim @depth >= 0 and @seen.has(@start) and takes_at_least(@start, @depth)
   claim every route in @routes { is_true_route(@start, route) and route.tilts.size == @depth }

@@ -3,7 +3,7 @@ import ./bottle { Bottle }
 import ./diagram
 import ./grid { Cell, Direction }
 import ./layout { Layout, Plan }
-import ./search { Search }
+import ./survey { Survey }
 import ./tray { Floor, Tray }
 import ./turn { replay }
 
@@ -70,7 +70,7 @@ pub fn random_layout(seed: u32) -> Layout {
 }
 
 // The fewest tilts that serve a tray, if `most` are enough. It tries every series of tilts, and
-// shares nothing with the real search, which has to judge when it has seen a tray before.
+// shares nothing with the check or the survey, which have to judge when they've seen a tray before.
 pub fn fewest_tilts(start: Tray, most: Int) -> Int? {
   var trays: List<Tray> = [start]
   for tilts in 0..=most {
@@ -87,10 +87,10 @@ pub fn fewest_tilts(start: Tray, most: Int) -> Int? {
 }
 
 // The fewest tilts that serve the order, or none if it can't be served. This goes by the inventor's
-// search, and has no limit.
+// survey, and has no limit.
 pub fn solve(start: Tray) -> List<Direction>? {
-  var search = Search(start)
-  while search.next() is some(route) {
+  var survey = Survey(start)
+  while survey.next() is some(route) {
     if route.tray.is_served() { return route.tilts }
   }
 

@@ -4,7 +4,8 @@ import random { Rng }
 import ./bottle { Bottle }
 import ./grid { Cell, Direction }
 import ./puzzle { Puzzle }
-import ./search { Route, Search }
+import ./route { Route }
+import ./survey { Survey }
 import ./tray { Floor, Tray }
 
 const side = 5
@@ -52,9 +53,9 @@ fn scatter(edit dice: Rng) -> Tray {
 
 // The most eventful route to somewhere that the order can't reach without an eruption.
 fn best_route(layout: Tray) -> Route? {
-  var search = Search(layout), shortest = Map<List<Cell>, Route>(), too_easy = Set<List<Cell>>()
+  var survey = Survey(layout), shortest = Map<List<Cell>, Route>(), too_easy = Set<List<Cell>>()
   for _ in 0..most_routes {
-    route = search.next()
+    route = survey.next()
       else return shortest.values()
         .filter(it => not too_easy.has(ordered_cells(it.tray)) and is_suitable(layout, it))
         .max_by(it => (spent_count(it.tray), it.tilts.size))

@@ -9,8 +9,8 @@ test "an invented puzzle has a true par, and can't be served without an eruption
     expect not puzzle.start.bottles.any(other => other.coaster == some(bottle.cell))
   }
 
-  var search = Search(puzzle.start)
-  while search.next() is some(route) {
+  var survey = Survey(puzzle.start)
+  while survey.next() is some(route) {
     if route.tray.is_served() {
       expect route.tray.bottles.any(bottle => not bottle.is_sealed)
     }

@@ -1,26 +1,22 @@
-// A breadth-first search of all that tilting can do to a tray.
+// Walks through all that tilting can do to a tray, with no goal and no limit. The inventor uses it
+// to see where coasters could go. Pars and hints come from check.stet, and the tests hold that to
+// this second opinion, so the two must stay apart.
 import ./grid { Direction }
+import ./route { Route, is_true_route }
 import ./tray { Tray }
-import ./turn { replay, tray_after_tilts }
-
-// A tray, and the shortest series of tilts that leads to it.
-pub data Route { tray: Tray, tilts: List<Direction> }
+import ./turn { replay }
 
 // Hands out each tray that can be reached without spoiling the order, nearest first.
-pub type Search { start: ProofOnly<Tray>, queue: Deque<Route>, seen: Set<Text> }
+pub type Survey { start: ProofOnly<Tray>, queue: Deque<Route>, seen: Set<Text> }
   claim every route in @queue { is_true_route(@start, route) }
 
-pub spec fn is_true_route(start: Tray, route: Route) -> Bool {
-  tray_after_tilts(start, route.tilts) == some(route.tray)
-}
-
-pub fn Search.new(start: Tray) -> Search {
+pub fn Survey.new(start: Tray) -> Survey {
   var queue = Deque<Route>()
   if not start.is_spoiled() { queue.push_back(Route { tray: start, tilts: [] }) }
-  Search { start: proof_only(start), queue, seen: Set.of([fingerprint(start)]) }
+  Survey { start: proof_only(start), queue, seen: Set.of([fingerprint(start)]) }
 }
 
-pub fn Search.next(edit self) -> Route? {
+pub fn Survey.next(edit self) -> Route? {
   claim @start == old @start
   claim if result is some(route) { is_true_route(@start, route) }
 
@@ -34,7 +30,8 @@ pub fn Search.next(edit self) -> Route? {
   route
 }
 
-// All that can differ between two trays in one search.
+// All that can differ between two trays in one survey. The check compares whole trays, and this
+// judges sameness another way so that a slip in either shows up as a disagreement.
 fn fingerprint(tray: Tray) -> Text {
   var text = ""
   for bottle in tray.bottles {

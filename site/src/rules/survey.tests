@@ -1,6 +1,6 @@
 import ./helpers { crowded_tray, solve, tray_of }
 
-test "the search finds the shortest way" {
+test "the survey finds the shortest way" {
   expect solve(tray_of("1>0 . . / . . . / . . (1)"))?.size == 2
   expect solve(tray_of("### . . . / . . (1) ### / . . . . / . . 1^0 .")) == [:left, :up, :right]
 }
@@ -28,7 +28,7 @@ fn can_serve_within(tray: Tray, tilts: Int) -> Bool {
   tilts > 0 and Direction.all.any(way => can_serve_within(replay(tray, [way]), tilts - 1))
 }
 
-test "no series of tilts beats the search" (seed: u32, tilts: [Direction; 3]) {
+test "no series of tilts beats the survey" (seed: u32, tilts: [Direction; 3]) {
   // The coaster goes where three tilts leave bottle 1, which may or may not survive them.
   crowded = crowded_tray(seed)
   var bottles = copy crowded.bottles
