@@ -1,8 +1,8 @@
 import ./homemade { judge }
-import ./rules/check { Limit }
 import ./rules/grid { Direction }
 import ./rules/helpers { random_layout }
 import ./rules/layout { Layout, Plan }
+import ./rules/limit { Limit }
 import ./rules/turn { replay }
 
 const today = Date { year: 2027, month: 3, day: 1 }

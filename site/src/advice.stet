@@ -1,12 +1,12 @@
 // What to tell a player who asks for a hint.
 import ./game { Game }
-import ./rules/check {
-  Finding, cannot_be_served, check, full_limit, is_too_tangled, takes_at_least,
-}
+import ./rules/check { Finding, check }
 import ./rules/grid { Direction }
+import ./rules/limit { full_limit }
 import ./rules/puzzle { Puzzle }
 import ./rules/sight { is_in_sight, stays_in_sight }
 import ./rules/turn { is_solution, replay, tray_after_tilts }
+import ./rules/ways { cannot_be_served, is_too_tangled, takes_at_least }
 
 // With `go_back`, there's certainly no way from here. With `out_of_sight`, the check gave up.
 pub type Advice =

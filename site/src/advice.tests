@@ -2,7 +2,6 @@ import ./homemade { Homemade }
 import ./ice/chill { chill }
 import ./kept
 import ./menu
-import ./rules/check { full_limit }
 import ./rules/code
 import ./rules/helpers { solve }
 import ./specials

@@ -3,7 +3,8 @@ import ./address { Address }
 import ./advice { Advice, advise }
 import ./aim
 import ./play
-import ./rules/check { check, glance }
+import ./rules/check { check }
+import ./rules/limit { glance }
 import ./rules/tray { Tray }
 import ./voice
 import ./words

@@ -1,12 +1,12 @@
 // The verdict on a tray that a player has made, and the puzzle that it becomes if it has a par.
 import ./order { Order }
-import ./rules/check {
-  Limit, cannot_be_served, check, full_limit, has_sealed_way, is_too_tangled, takes_at_least,
-}
+import ./rules/check { check }
 import ./rules/code
 import ./rules/layout { Layout }
+import ./rules/limit { Limit, full_limit }
 import ./rules/puzzle { Puzzle }
 import ./rules/sight { is_in_sight }
+import ./rules/ways { cannot_be_served, has_sealed_way, is_too_tangled, takes_at_least }
 
 // Only one of these can be played or shared. As a Puzzle, it can be served with its order sealed.
 pub type Homemade { pub readonly layout: Layout, pub readonly puzzle: Puzzle }

@@ -4,8 +4,8 @@ import worker
 import ../choose
 import ../homemade { Homemade, Verdict, judge }
 import ../link
-import ../rules/check { glance }
 import ../rules/layout { Layout }
+import ../rules/limit { glance }
 import ./draft
 import ./words
 

@@ -1,10 +1,12 @@
 // A tray as it comes from the cooler, with less fizz, and the puzzle that it makes if it has a par.
 import ../order { Order }
 import ../rules/bottle { Bottle }
-import ../rules/check { cannot_be_served, check, full_limit, is_too_tangled }
+import ../rules/check { check }
+import ../rules/limit { full_limit }
 import ../rules/puzzle { Puzzle }
 import ../rules/sight { is_in_sight }
 import ../rules/tray { Tray }
+import ../rules/ways { cannot_be_served, is_too_tangled }
 
 // As a Puzzle, it can be served with its order sealed.
 pub type Iced { pub readonly ordinary: Order, pub readonly puzzle: Puzzle }

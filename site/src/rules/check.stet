@@ -1,18 +1,16 @@
-// Finds the fewest tilts that serve any tray, or that none will, with a limit on the work.
-import ./grid { Cell, Direction }
+// Finds the fewest tilts that serve any tray, or that none will, with a limit on the work. Hints,
+// the editor's verdicts and pars on ice all come from here. The words in its claims are defined in
+// ways.stet, and the lemmas that prove them are in check_lemmas.stet.
+import ./check_lemmas { ends_in, is_counted_once, is_done_with, one_tilt_further, stays_within }
+import ./grid { Direction }
+import ./limit { Limit, full_limit, most_positions, sure_tilts }
 import ./route { Route, is_true_route }
 import ./tray { Tray }
-import ./turn { is_solution, replay, tray_after_tilts }
-
-// A check always goes as far as `tilts`. Past that, it gives up once it has met more than so many
-// positions.
-pub data Limit { tilts: Int, positions: Int } where 0 <= tilts <= 8 and positions <= 20_000
-
-// README.md gives this. Lowering it would break links that people have already sent.
-pub const full_limit = Limit { tilts: 8, positions: 20_000 }
-
-// Most trays are settled within this limit, at once. Giving up at it isn't a verdict.
-pub const glance = Limit { tilts: 0, positions: 500 }
+import ./turn { is_solution, replay }
+import ./ways {
+  cannot_be_served, has_sealed_way, is_same_position, is_sealed_solution, is_tangle, is_too_tangled,
+  lies_within, takes_at_least,
+}
 
 // `needs_eruption` is false if any way that short has none, even if this one has.
 pub type Finding = way(tilts: List<Direction>, needs_eruption: Bool) | no_way | too_tangled
@@ -74,61 +72,6 @@ pub fn check(start: Tray, limit: Limit = full_limit) -> Finding {
   }
 }
 
-pub spec fn takes_at_least(start: Tray, count: Int) -> Bool {
-  every tilts: List<Direction> { tilts.size >= count or not is_solution(start, tilts) }
-}
-
-pub spec fn cannot_be_served(start: Tray) -> Bool {
-  every tilts: List<Direction> { not is_solution(start, tilts) }
-}
-
-pub spec fn is_too_tangled(start: Tray, limit: Limit) -> Bool {
-  any depth: Int, positions: List<Tray> { is_tangle(start, limit, depth, positions) }
-}
-
-// `depth` is as far as the limit's tilts, and no way is that short. Yet more really different
-// positions lie within it than the limit allows.
-pub spec fn is_tangle(start: Tray, limit: Limit, depth: Int, positions: [Tray]) -> Bool {
-  depth >= limit.tilts
-    and takes_at_least(start, depth + 1)
-    and positions.size > limit.positions
-    and every tray in positions { lies_within(start, depth, tray) }
-    and every i in 0..positions.size {
-      every j in 0..i { not is_same_position(positions[i], positions[j]) }
-    }
-}
-
-// A lost tray is a dead end, and isn't counted.
-pub spec fn lies_within(start: Tray, depth: Int, tray: Tray) -> Bool {
-  (tray == start or not tray.is_spoiled()) and any tilts: List<Direction> {
-    tilts.size <= depth and tray_after_tilts(start, tilts) == some(tray)
-  }
-}
-
-// Each bottle has the same square, and is either empty in both or sealed with the same fizz. The
-// same squares have syrup.
-spec fn is_same_position(a: Tray, b: Tray) -> Bool {
-  a.bottles.size == b.bottles.size
-    and every i, one in a.bottles {
-      other = b.bottles[i]
-      one.cell == other.cell
-        and one.is_sealed == other.is_sealed
-        and (not one.is_sealed or one.fizz == other.fizz)
-    }
-    and every cell: Cell { a.syrup.has(cell) == b.syrup.has(cell) }
-}
-
-// Whether some way of just so many tilts leaves every bottle sealed, even the spares.
-pub spec fn has_sealed_way(start: Tray, count: Int) -> Bool {
-  any tilts: List<Direction> { tilts.size == count and is_sealed_solution(start, tilts) }
-}
-
-spec fn is_sealed_solution(start: Tray, tilts: [Direction]) -> Bool {
-  tray_after_tilts(start, tilts) is some(end)
-    and end.is_served()
-    and every bottle in end.bottles { bottle.is_sealed }
-}
-
 fn is_all_sealed(tray: Tray) -> Bool { tray.bottles.all(bottle => bottle.is_sealed) }
 
 // `seen` has each position within `depth` tilts, and `routes` leads to those that take all of them.
@@ -142,15 +85,6 @@ type Frontier { start: ProofOnly<Tray>, depth: Int, seen: Set<Tray>, routes: Lis
 
 spec fn is_among(routes: [Route], tray: Tray) -> Bool {
   any route in routes { route.tray == tray }
-}
-
-// It isn't served, and each tilt either spoils it or leads somewhere that has been seen.
-spec fn is_done_with(seen: Set<Tray>, tray: Tray) -> Bool {
-  not tray.is_served() and every direction: Direction { ends_in(seen, tray, [direction]) }
-}
-
-spec fn ends_in(seen: Set<Tray>, start: Tray, tilts: [Direction]) -> Bool {
-  if tray_after_tilts(start, tilts) is some(end) { end.is_spoiled() or seen.has(end) }
 }
 
 fn Frontier.new(start: Tray) -> Frontier {
@@ -170,7 +104,7 @@ fn Frontier.advance(edit self) {
   proved require every route in @routes { not route.tray.is_served() }
 
   // No caller can take a search further than README.md allows, since that could swamp the browser.
-  proved require @depth < 8 or @seen.size <= 20_000
+  proved require @depth < sure_tilts or @seen.size <= most_positions
   claim @start == old @start and @depth == old @depth + 1
 
   var further = List<Route>()
@@ -218,50 +152,4 @@ fn new_routes(start: ProofOnly<Tray>, route: Route, edit seen: Set<Tray>) -> Lis
   }
 
   routes
-}
-
-// Tilting changes nothing but the position, so the check never counts one twice.
-proof fn is_counted_once(start: Tray, depth: Int, a: Tray, b: Tray) {
-  require lies_within(start, depth, a) and lies_within(start, depth, b)
-  claim a == b or not is_same_position(a, b)
-
-  if is_same_position(a, b) {
-    same_members_sorted(a.syrup, b.syrup, (x, y) => (x.row, x.column) < (y.row, y.column))
-  }
-}
-
-// Once every position within `depth` tilts is done with, those within one more have all been seen.
-proof fn one_tilt_further(
-  before: Set<Tray>,
-  after: Set<Tray>,
-  start: Tray,
-  tilts: [Direction],
-  depth: Int,
-) {
-  require every tray in before { after.has(tray) and is_done_with(after, tray) }
-  require depth >= 0
-    and every shorter: List<Direction> { shorter.size > depth or ends_in(before, start, shorter) }
-  claim tilts.size > depth + 1 or ends_in(after, start, tilts)
-
-  if tilts.size == depth + 1 { proof last_tilt(after, start, tilts) }
-}
-
-// Once there's nowhere new to go, no series of tilts gets out of what has been seen.
-proof fn stays_within(seen: Set<Tray>, start: Tray, tilts: [Direction]) {
-  require seen.has(start) and every tray in seen { is_done_with(seen, tray) }
-  claim ends_in(seen, start, tilts)
-
-  if tilts.size > 0 {
-    stays_within(seen, start, tilts[..tilts.size - 1])
-    last_tilt(seen, start, tilts)
-  }
-}
-
-proof fn last_tilt(seen: Set<Tray>, start: Tray, tilts: [Direction]) {
-  require tilts.size > 0
-  require if tray_after_tilts(start, tilts[..tilts.size - 1]) is some(tray) {
-    tray.is_spoiled() or is_done_with(seen, tray)
-  }
-
-  claim ends_in(seen, start, tilts)
 }

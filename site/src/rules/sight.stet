@@ -1,8 +1,9 @@
 // A way that the check can see stays in its sight as it's followed. None of this is built.
-import ./check { full_limit, is_tangle, is_too_tangled, lies_within, takes_at_least }
 import ./grid { Direction }
+import ./limit { full_limit }
 import ./tray { Tray }
 import ./turn { is_solution, solution_spoils_nothing, tray_after_tilts }
+import ./ways { is_tangle, is_too_tangled, takes_at_least }
 
 // The fewest tilts that serve it are `count`, and the check doesn't give up before it finds them.
 pub spec fn is_in_sight(tray: Tray, count: Int) -> Bool {
