@@ -3,12 +3,13 @@ import browser
 import icons { Icon }
 import widgets/dialog
 import widgets/shortcuts
+import ./device { is_calm }
 import ./keys
-import ./paint/picture { paint_picture, span }
+import ./paint/canvas { fit_to_width }
+import ./paint/picture { paint_picture }
 import ./playback { Playback }
 import ./rules/diagram
 import ./rules/turn { take_turn }
-import ./stage { is_calm }
 
 // Each of these trays is tilted to the right.
 data Lesson { key title: Text, text: Text, picture: Text }
@@ -61,8 +62,7 @@ fn act_out(canvas: HTMLCanvasElement, picture: Text) {
   before = diagram.read(picture) else panic("a lesson's picture can't be read")
   var after = copy before
   playback = Playback.of(before, take_turn(edit after, :right))
-  canvas.width = 600
-  canvas.height = (600.0 * span(before.floor.rows) / span(before.floor.columns)).to_int_clamped()
+  fit_to_width(canvas, before.floor, 600.0)
   opened = await Window.next_frame()
   loop {
     clock = (await Window.next_frame() - opened) / 1000.0

@@ -5,10 +5,10 @@ import widgets/dialog
 import ./choose
 import ./editor/draft
 import ./menu
-import ./paint/picture { paint_picture, span }
+import ./paint/canvas { fit_to_width }
+import ./paint/picture { paint_still }
 import ./panels
 import ./play
-import ./playback { Playback }
 import ./progress
 import ./rules/tray { Tray }
 import ./stars { Stars }
@@ -126,7 +126,6 @@ view Card(id: Str, title: Str, tray: Tray, par: Int, on.choose) {
 
 fn paint_thumbnail(canvas: HTMLCanvasElement, tray: Tray) {
   pen = canvas.get_context("2d") else return
-  canvas.width = 240
-  canvas.height = (240.0 * span(tray.floor.rows) / span(tray.floor.columns)).to_int_clamped()
-  paint_picture(pen, Playback { before: tray }, 0.0, 0.0)
+  fit_to_width(canvas, tray.floor, 240.0)
+  paint_still(pen, tray)
 }

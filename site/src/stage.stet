@@ -2,8 +2,10 @@
 import browser
 import icons { Icon }
 import ./aim
+import ./device { is_calm, pixel_ratio }
+import ./paint/canvas { aspect, fit_to_width }
 import ./paint/ghosts { paint_preview }
-import ./paint/picture { paint_picture, span }
+import ./paint/picture { paint_picture }
 import ./play
 import ./rules/grid { Direction }
 import ./show
@@ -14,9 +16,7 @@ import ./words
 const widest = 720.0
 
 pub view Stage() {
-  live floor = play.game.tray.floor
-
-  <div class="stage" style.--aspect={span(@floor.columns) / span(@floor.rows)}>
+  <div class="stage" style.--aspect={aspect(play.game.tray.floor)}>
     <div class="cross">
       <div
         class="tray"
@@ -62,21 +62,9 @@ fn animate(canvas: HTMLCanvasElement) {
   pen = canvas.get_context("2d") else return
   loop {
     now = await Window.next_frame()
-    fit(canvas)
+    width = min(widest, F64(Window.size().0)) * pixel_ratio()
+    fit_to_width(canvas, play.game.tray.floor, width)
     paint_picture(pen, show.playback, show.time, if is_calm() { 0.0 } else { now / 1000.0 })
     if aim.preview is some(preview) { paint_preview(pen, play.game.tray.bottles, preview) }
   }
-}
-
-// Whether the player has asked their device for less motion.
-pub fn is_calm() -> Bool { Window.matches_media("(prefers-reduced-motion: reduce)") }
-
-// Gives the canvas the tray's shape, and enough pixels to be sharp on this screen.
-fn fit(canvas: HTMLCanvasElement) {
-  floor = play.game.tray.floor
-  across = min(widest, F64(Window.size().0)) * window.device_pixel_ratio.clamp(1.0, 3.0)
-  width = across.to_int_clamped()
-  height = (across * span(floor.rows) / span(floor.columns)).to_int_clamped()
-  if canvas.width != width { canvas.width = width }
-  if canvas.height != height { canvas.height = height }
 }

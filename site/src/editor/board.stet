@@ -1,8 +1,9 @@
 // The draft, painted as it would be in play, with a button over each square.
 import browser
+import ../device { pixel_ratio }
+import ../paint/canvas { aspect, fit_in_square }
 import ../paint/floor { rim }
-import ../paint/picture { paint_picture, span }
-import ../playback { Playback }
+import ../paint/picture { paint_still, span }
 import ../rules/change { things_at }
 import ../rules/grid { Cell }
 import ../rules/tray { Tray }
@@ -24,7 +25,7 @@ pub view Board() {
     if @canvas is some(canvas) { paint(canvas, @tray) }
   }
 
-  <div class="board" style.--aspect={span(@floor.columns) / span(@floor.rows)}>
+  <div class="board" style.--aspect={aspect(@floor)}>
     <canvas role="img" aria-label={game_words.of_tray(@tray)} on.mount={@canvas = element}></canvas>
     <div
       class="squares"
@@ -64,9 +65,6 @@ const longest = 560.0
 
 fn paint(canvas: HTMLCanvasElement, tray: Tray) {
   pen = canvas.get_context("2d") else return
-  (across, down) = (span(tray.floor.columns), span(tray.floor.rows))
-  zoom = longest * window.device_pixel_ratio.clamp(1.0, 3.0) / max(across, down)
-  canvas.width = (across * zoom).to_int_clamped()
-  canvas.height = (down * zoom).to_int_clamped()
-  paint_picture(pen, Playback { before: tray }, 0.0, 0.0)
+  fit_in_square(canvas, tray.floor, longest * pixel_ratio())
+  paint_still(pen, tray)
 }

@@ -4,7 +4,7 @@ import ../flavor { flavor_of }
 import ../playback { Move, Playback }
 import ../rules/bottle { Bottle }
 import ../rules/grid { Cell }
-import ../rules/tray { Floor }
+import ../rules/tray { Floor, Tray }
 import ./effects { paint_blast, paint_knock, paint_tags, paint_warnings }
 import ./floor { paint_coaster, paint_coaster_mark, paint_glass, paint_syrup, paint_tray, rim }
 import ./pen { Pen, Point, center, square }
@@ -37,6 +37,8 @@ pub fn paint_picture(pen: Pen, playback: Playback, time: F64, clock: F64) {
   paint_warnings(pen, queue, bottles, places)
   paint_tags(pen, queue, bottles, places)
 }
+
+pub fn paint_still(pen: Pen, tray: Tray) { paint_picture(pen, Playback { before: tray }, 0.0, 0.0) }
 
 fn place_of(playback: Playback, index: Int, bottle: Bottle, time: F64) -> Point {
   var at = center(bottle.cell)
