@@ -6,6 +6,9 @@
   --cream: #fff8e6;
   --ink: #2b1d16;
   --gold: #ffd54a;
+  --crimson: #b3202e;
+  --sepia: #8a5a3c;
+  --teal: #0e4446; /* index.html's theme-color is this too. */
   --radius: 0.7rem;
   --font-sans: ui-rounded, system-ui, sans-serif;
   --font-heading: Georgia, "Liberation Serif", serif;
@@ -17,7 +20,7 @@ body {
     radial-gradient(ellipse at 42% 45%, rgb(60 170 160 / 0.4), transparent 70%),
     repeating-linear-gradient(45deg, rgb(0 0 0 / 0.06) 0 2rem, transparent 0 4rem),
     repeating-linear-gradient(-45deg, rgb(0 0 0 / 0.06) 0 2rem, transparent 0 4rem),
-    #0e4446;
+    var(--teal);
 }
 
 .diner {
@@ -82,7 +85,8 @@ dialog > header p { margin: 0; font-weight: 700; }
 }
 
 /* A small sideways window gives the tray its whole height, and the rest goes beside it. The message
-   comes last, so that the ticket's buttons stay put. Each part's own sheet has this query too. */
+   comes last, so that the ticket's buttons stay put. The parts' own sheets come after this
+   one, so the rules for them start with `main` to outrank those. */
 @media (orientation: landscape) and (width >= 35.5rem) and ((width <= 52rem) or (height <= 32rem)) {
   .diner {
     grid-template:
@@ -96,4 +100,14 @@ dialog > header p { margin: 0; font-weight: 700; }
   }
 
   main, .setting { display: contents; }
+  main .stage { grid-area: stage; height: auto; }
+  main .stamp { bottom: calc(100% - 0.62em); }
+
+  /* The ticket scrolls by itself, so that the tray and the message stay in view. */
+  main .ticket { grid-area: ticket; padding-inline: 0.5rem; overflow-y: auto; }
+  main .parked { white-space: normal; }
+
+  /* The message's buttons go under its words. */
+  main .message { grid-area: message; flex-wrap: wrap; align-self: start; gap: 0.3rem 1rem; margin-block: 0.25rem; padding-inline: 0.6rem; font-size: 0.875rem; }
+  main .choices:has(.ice) button { width: auto; padding-inline: 0.6rem; }
 }

@@ -11,7 +11,7 @@ p { margin: 0.75rem 0; }
 
 .lesson p { margin: 0.2rem 0 0; }
 canvas { width: 100%; }
-h3 { margin: 0; color: #b3202e; font: italic 700 1.15rem var(--font-heading); }
+h3 { margin: 0; color: var(--crimson); font: italic 700 1.15rem var(--font-heading); }
 
 @media (max-width: 36rem) {
   .lesson { grid-template-columns: 1fr; }

@@ -30,9 +30,3 @@ button { flex: none; min-height: 2.75rem; font-weight: 700; }
 @container (width < 28rem) {
   .choices:has(.ice) button { width: 4.3em; height: auto; padding: 0.2rem 0.3rem; line-height: 1.15; white-space: normal; }
 }
-
-/* Beside the tray, the buttons go under the words. */
-@media (orientation: landscape) and (width >= 35.5rem) and ((width <= 52rem) or (height <= 32rem)) {
-  .message { grid-area: message; flex-wrap: wrap; align-self: start; gap: 0.3rem 1rem; margin-block: 0.25rem; padding-inline: 0.6rem; font-size: 0.875rem; }
-  .choices:has(.ice) button { width: auto; padding-inline: 0.6rem; }
-}

@@ -11,10 +11,10 @@
   background: var(--cream);
 }
 
-h3 { margin: 1rem 0 0.4rem; color: #b3202e; font: italic 700 1.15rem var(--font-heading); }
+h3 { margin: 1rem 0 0.4rem; color: var(--crimson); font: italic 700 1.15rem var(--font-heading); }
 
 .specials { display: grid; grid-template-columns: repeat(4, 1fr); gap: 0.5rem; width: 100%; }
-.specials button { min-height: 2.75rem; padding-inline: 0.25rem; background: #0e4446; color: var(--cream); font-weight: 700; }
+.specials button { min-height: 2.75rem; padding-inline: 0.25rem; background: var(--teal); color: var(--cream); font-weight: 700; }
 .specials button:hover { background: #176063; }
 
 .cards { display: grid; grid-template-columns: repeat(6, minmax(0, 1fr)); gap: 0.4rem; margin: 0; }
@@ -38,7 +38,7 @@ canvas { max-width: 100%; max-height: 100%; }
 .title { flex: 1; font-size: 0.8rem; font-weight: 700; line-height: 1.2; }
 
 .yours { outline: none; }
-.yours p { grid-column: 1 / -1; margin: 0; color: #8a5a3c; font-size: 0.9rem; }
+.yours p { grid-column: 1 / -1; margin: 0; color: var(--sepia); font-size: 0.9rem; }
 .own { display: grid; grid-template: 1fr auto / minmax(0, 1fr); }
 
 @media (max-width: 44rem) {

@@ -57,11 +57,11 @@ canvas {
   align-items: center;
   gap: 0.5em;
   padding: 0.2em 0.7em;
-  border: 0.2em double #b3202e;
+  border: 0.2em double var(--crimson);
   border-radius: 0.6em;
   background: var(--cream);
   box-shadow: 0 0.3rem 1rem rgb(0 15 15 / 0.45);
-  color: #b3202e;
+  color: var(--crimson);
   font: italic 700 clamp(1.2rem, 4vmin, 1.9rem) / 1.2 var(--font-heading);
   white-space: nowrap;
   translate: -50%;
@@ -117,9 +117,4 @@ canvas {
   .tilt-left, .tilt-right { width: 1.4rem; }
   .tilt-left { justify-self: start; }
   .tilt-right { justify-self: end; }
-}
-
-@media (orientation: landscape) and (width >= 35.5rem) and ((width <= 52rem) or (height <= 32rem)) {
-  .stage { grid-area: stage; height: auto; }
-  .stamp { bottom: calc(100% - 0.62em); }
 }

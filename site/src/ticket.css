@@ -13,7 +13,7 @@
 
 hgroup p, dt {
   margin: 0;
-  color: #8a5a3c;
+  color: var(--sepia);
   font: 600 0.75rem / 1.4 ui-monospace, monospace;
   letter-spacing: 0.08em;
   text-transform: uppercase;
@@ -69,10 +69,4 @@ dd { margin: 0; font: 700 2rem / 1.1 var(--font-sans); }
   dl div { display: flex; align-items: baseline; justify-content: center; gap: 0.5rem; }
   dd { font-size: 1.4rem; }
   h2 { font-size: 1.35rem; }
-}
-
-/* It scrolls by itself here, so that the tray and the message stay in view. */
-@media (orientation: landscape) and (width >= 35.5rem) and ((width <= 52rem) or (height <= 32rem)) {
-  .ticket { grid-area: ticket; padding-inline: 0.5rem; overflow-y: auto; }
-  .parked { white-space: normal; }
 }

@@ -16,7 +16,7 @@ canvas { position: absolute; width: 100%; height: 100%; }
 }
 
 .square { width: auto; min-width: 0; height: auto; min-height: 0; padding: 0; border-radius: 14%; background: none; }
-.square[aria-current="true"] { z-index: 1; box-shadow: 0 0 0 3px #0e4446; }
+.square[aria-current="true"] { z-index: 1; box-shadow: 0 0 0 3px var(--teal); }
 .square:focus-visible { outline: 3px solid var(--gold); outline-offset: 3px; }
 
 /* A finger drags what's on a square, and scrolls the editor from a bare one. */

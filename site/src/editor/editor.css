@@ -26,14 +26,14 @@
   place-items: center;
   min-height: 2.2rem;
   margin: 0;
-  color: #8a5a3c;
+  color: var(--sepia);
   font-size: 0.85rem;
   line-height: 1.2;
   text-align: center;
   overflow-wrap: anywhere;
 }
 
-#notice.news { color: #b3202e; font-weight: 700; }
+#notice.news { color: var(--crimson); font-weight: 700; }
 
 /* A very long notice makes the tray smaller. */
 @media (width >= 38rem) {
@@ -58,7 +58,8 @@
   .workshop { grid-template: auto 1fr / minmax(0, 1fr); }
 }
 
-/* A small sideways window gives the tray its whole height, and the rest goes beside it. */
+/* A small sideways window gives the tray its whole height, and the rest goes beside it. The game
+   does that up to 52rem wide, but the editor's usual two columns already fit from 38rem. */
 @media (orientation: landscape) and (width >= 35.5rem) and ((width < 38rem) or (height <= 32rem)) {
   .editor {
     --room: max(12rem, min(100dvh - 1rem, 100vw - 21rem));

@@ -5,7 +5,7 @@
   min-height: 3.2rem;
   padding: 0.3rem 0.4rem 0.3rem 0.8rem;
   border-radius: 0.9rem;
-  background: #0e4446;
+  background: var(--teal);
 }
 
 p { flex: 1; margin: 0; color: var(--cream); font-size: 1.05rem; font-weight: 700; line-height: 1.15; }
