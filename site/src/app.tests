@@ -1,5 +1,5 @@
 import test_tabs { css }
-import ./player { figure, layout, lines, open_game, status, tilt, watch }
+import ./player { bottles, figure, layout, lines, open_game, status, tilt, watch }
 
 with test_tabs
 
@@ -31,6 +31,22 @@ test "a tray is served, and the next one starts afresh" {
   expect layout(tab)
     == "A tray of 5 columns and 4 rows. Bottle 1 at E2, cap down, coaster at D2. "
       + "Bottle 2 at D4, cap up. Glasses at C1, B3. Syrup at D2, D3, D4."
+}
+
+test "README.md's example plays as it's shown" {
+  tab = open_game("/?tray=2")
+  expect bottles(tab) == "B2 1, A2 4"
+  for (key, message, order, spare) in [
+    ("right", "Tilted right. Bottle 2 erupted.", "E2", "D4"),
+    ("left", "Served in 2 tilts. That can't be beaten.", "D2", "A4"),
+  ] {
+    tilt(tab, key)
+    expect status(tab) == message
+    expect layout(tab).contains("1 at {order}, cap down, coaster at D2. Bottle 2 at {spare}")
+    expect layout(tab).ends_with("Glasses at C1, B3. Syrup at D2, D3, D4.")
+  }
+
+  expect tab.attribute(css(".stamp .stars"), "aria-label") == "3 of 3 stars"
 }
 
 test "shaking the order loses it, and the last tilt can be taken back" {
